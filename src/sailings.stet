@@ -1,0 +1,7 @@
+// What a sailing is. Both the operator's list and the planner's tables are read into these types.
+
+// GTFS writes a time's hours with two digits.
+pub const max_minute = 100 * 60 - 1
+
+// Minutes since the start of a service day. It goes past 24 hours for a boat after midnight.
+pub type Minute = Int where 0 <= it <= max_minute
