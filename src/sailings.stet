@@ -1,4 +1,8 @@
 // What a sailing is. Both the operator's list and the planner's tables are read into these types.
+import time
+
+// A service day, counted from 1970-01-01.
+pub type Day = time.DayNumber
 
 // GTFS writes a time's hours with two digits.
 pub const max_minute = 100 * 60 - 1
