@@ -1,0 +1,84 @@
+// Reads the operator's landings: where each one is, and what passengers may do there.
+import ./sailings { Boarding, drop_off_only, pick_up_only, unrestricted }
+import ./sheet { Note, Sheet, Source }
+
+// The coordinates are kept as text, so that the planner gets the digits that were given.
+pub data Landing { name: Text, latitude: Text, longitude: Text, boarding: Boarding }
+
+pub data Landings { by_id: Map<Text, Landing>, notes: List<Note> }
+
+pub fn read(source: Source) -> Landings {
+  // The boarding column has to be there even if it's blank, or a misspelled one would be taken for
+  // notes, and its restrictions lost.
+  var rows = sheet.open(source, ["landing", "name", "latitude", "longitude", "boarding"])
+  var landings = Landings { by_id: Map(), notes: [] }
+  while rows.next() {
+    id = rows.name("landing")
+    if landings.by_id.has(id) { fail rows.bad_cell("landing", "is listed twice") }
+    landings.by_id[id] = Landing {
+      name: rows.name("name"),
+      latitude: read_degrees(rows, "latitude", 90),
+      longitude: read_degrees(rows, "longitude", 180),
+      boarding: read_boarding(rows) else unrestricted,
+    }
+
+    landings.notes += rows.notes("landing {id}")
+  }
+
+  landings
+}
+
+fn read_degrees(row: Sheet, column: Str, limit: Int) -> Text {
+  text = row.cell(column).replace(",", ".")
+  (whole, fraction) = text.trim_prefix("-").cut('.')
+  is_decimal = is_digits(whole) and is_digits(fraction else "0")
+  if is_decimal and text.to_float() is some(degrees) and degrees.abs() <= F64(limit) { return text }
+  fail row.bad_cell(column, "isn't a number of degrees from -{limit} to {limit}")
+}
+
+fn is_digits(text: Str) -> Bool {
+  not text.is_empty() and text.bytes.all(byte => byte.is_digit())
+}
+
+// Reads a row's boarding column, or returns none if it's blank.
+pub fn read_boarding(row: Sheet) -> Boarding? {
+  match row.cell("boarding").lower_ascii()[..] {
+    "" => none
+    "both" => unrestricted
+    "drop-off" => drop_off_only
+    "pick-up" => pick_up_only
+    "neither" => Boarding { picks_up: false, drops_off: false }
+    else => fail row.bad_cell("boarding", "isn't both, drop-off, pick-up or neither")
+  }
+}
+
+pub fn boarding_word(boarding: Boarding) -> Str {
+  match (boarding.picks_up, boarding.drops_off) {
+    (true, true) => "both"
+    (false, true) => "drop-off"
+    (true, false) => "pick-up"
+    (false, false) => "neither"
+  }
+}
+
+// What passengers may do at one call, given what its row asks for. A row can add a restriction to
+// its landing's, and the result is none if it tries to lift one.
+pub fn boarding_at(landing: Boarding, asked: Boarding?) -> Boarding? {
+  claim if asked is none { result == landing }
+  claim if asked is some(wanted) {
+    lifts =
+      (wanted.picks_up and not landing.picks_up) or (wanted.drops_off and not landing.drops_off)
+    if lifts { result is none } else { result == wanted }
+  }
+
+  // Nobody is told to board at a landing that only allows drop-offs.
+  claim if landing == drop_off_only and result is some(allowed) { not allowed.picks_up }
+
+  wanted = asked else return landing
+  both_allow = Boarding {
+    picks_up: wanted.picks_up and landing.picks_up,
+    drops_off: wanted.drops_off and landing.drops_off,
+  }
+
+  if both_allow == wanted { wanted } else { none }
+}

@@ -1,0 +1,39 @@
+fn read_rows(rows: Str) -> Landings {
+  read(Source {
+    name: "landings.csv",
+    text: "landing,name,latitude,longitude,boarding,note\n{rows}",
+  })
+}
+
+fn problem_in(rows: Str) -> Text {
+  _ = read_rows(rows) catch problem { return problem.describe() }
+  "none"
+}
+
+test "a landing has a place, a restriction and perhaps a note" {
+  landings = read_rows("MUR,Murano,45.4520,\"12,35\",Drop-off,Steep steps\nX,Pole,-90,180,,\n")
+  expect landings.by_id == Map.of_pairs([
+    (
+      "MUR",
+      Landing { name: "Murano", latitude: "45.4520", longitude: "12.35", boarding: drop_off_only },
+    ),
+    ("X", Landing { name: "Pole", latitude: "-90", longitude: "180", boarding: unrestricted }),
+  ])
+  expect landings.notes == [Note { column: "note", text: "Steep steps", place: "landing MUR" }]
+}
+
+test "each restriction's word reads back" (boarding: Boarding) {
+  expect read_rows("A,A,0,0,{boarding_word(boarding)},").by_id.values()[0].boarding == boarding
+}
+
+test "a coordinate is a plain number in range" {
+  text = each("", "90.1", "-91", "1e1", "NaN", "45.", ".5", "--1", "45N")
+  expect problem_in("A,A,{text},0,,")
+    == "landings.csv:2: latitude \"{text}\" isn't a number of degrees from -90 to 90"
+}
+
+test "a repeated landing and an unknown restriction are refused" {
+  expect problem_in("A,A,0,0,,\nA,B,0,0,,") == "landings.csv:3: landing \"A\" is listed twice"
+  expect problem_in("A,A,0,0,dropoff,")
+    == "landings.csv:2: boarding \"dropoff\" isn't both, drop-off, pick-up or neither"
+}
