@@ -72,6 +72,8 @@ fn Sheet.next_filled_row(edit self) -> Bool {
   }
 }
 
+pub fn Sheet.has_column(self, column: Str) -> Bool { @names.has(column) }
+
 pub fn Sheet.line(self) -> Int { @reader.line }
 
 pub fn Sheet.problem(self, message: Str) -> Problem {

@@ -1,0 +1,171 @@
+// Reads the operator's list of sailings, which has a row for each call at a landing.
+import time
+import zone { Zone }
+import ./clock { DayStart, WrittenTime }
+import ./landings { Landing }
+import ./sailings { Boarding, Call, Day, Minute, Pattern, Sailing }
+import ./sheet { Note, Problem, Sheet, Source }
+
+pub data Listing {
+  sailings: List<Sailing>,  // sorted, so that the order of the list's sailings makes no difference
+  notes: List<Note>,
+  read_as_after_midnight: Int,  // sailings that were listed as leaving before the day starts
+}
+
+// The rows that agree in all three are one sailing.
+data SailingKey { day: Day, route: Text, label: Text }
+
+fn SailingKey.describe(self) -> Text { "{time.Date.from_day_number(@day)} {@route} {@label}" }
+
+data Row {
+  line: Int,
+  position: Int,
+  landing: Text,
+  arrival: WrittenTime,
+  departure: WrittenTime,
+  boarding: Boarding,
+}
+
+// A problem that only shows once a sailing's rows are together.
+data BadCall { line: Int, message: Text }
+
+pub fn read(
+  source: Source,
+  known: Map<Text, Landing>,
+  local_zone: Zone,
+  day_start: DayStart,
+) -> Listing {
+  // As for landings, a misspelled boarding column mustn't be taken for notes.
+  var rows = sheet.open(
+    source,
+    required: ["date", "route", "sailing", "landing", "departure", "boarding"],
+    optional: ["arrival", "call"],
+  )
+  var by_sailing = Map<SailingKey, List<Row>>()
+  var listing = Listing { sailings: [], notes: [], read_as_after_midnight: 0 }
+  while rows.next() {
+    key = read_key(rows)
+    row = read_row(rows, known)
+    listing.notes += rows.notes("{key.describe()} at {row.landing}")
+    by_sailing.get_or_insert(key, []).push(row)
+  }
+
+  if by_sailing.is_empty() {
+    fail Problem { file: source.name, line: none, message: "it lists no sailings" }
+  }
+
+  for key, edit calls in by_sailing {
+    calls.sort_by(call => call.position)
+    sailing = assemble(key, calls, local_zone, day_start) catch bad {
+      fail Problem { file: source.name, line: bad.line, message: "{key.describe()}: {bad.message}" }
+    }
+
+    listing.sailings.push(sailing)
+    if calls[0].departure.minute < day_start { listing.read_as_after_midnight += 1 }
+  }
+
+  listing.sailings.sort()
+  listing
+}
+
+fn read_key(row: Sheet) -> SailingKey {
+  date = time.Date.parse(row.cell("date"))
+    else fail row.bad_cell("date", "isn't a date such as 2027-07-17")
+  SailingKey { day: date.day_number(), route: row.name("route"), label: row.name("sailing") }
+}
+
+fn read_row(row: Sheet, known: Map<Text, Landing>) -> Row {
+  id = row.name("landing")
+  landing = known.get(id) else fail row.bad_cell("landing", "isn't in the list of landings")
+  boarding = landings.boarding_at(landing.boarding, landings.read_boarding(row))
+    else fail row.bad_cell(
+      "boarding",
+      "allows more than landing {id} does, which is {landings.boarding_word(landing.boarding)}",
+    )
+
+  arrival = read_time(row, "arrival")
+  departure = read_time(row, "departure") else arrival else fail row.problem("the row has no time")
+  Row {
+    line: row.line(),
+    position: read_position(row),
+    landing: id,
+    arrival: arrival else departure,
+    departure,
+    boarding,
+  }
+}
+
+// A sailing calls in the order of its rows, unless there's a column that numbers them.
+fn read_position(row: Sheet) -> Int {
+  if not row.has_column("call") { return row.line() }
+  row.cell("call").to_int() else fail row.bad_cell("call", "isn't a whole number")
+}
+
+fn read_time(row: Sheet, column: Str) -> WrittenTime? {
+  text = row.cell(column)
+  if text.is_empty() { return none }
+  written =
+    clock.parse(text) else fail row.bad_cell(column, "isn't a whole minute from 00:00 to 47:59")
+  written
+}
+
+fn assemble(key: SailingKey, rows: [Row], local_zone: Zone, day_start: DayStart) -> Sailing {
+  // Each call keeps its row's landing and restriction, and the sailing keeps its service day.
+  claim if succeeds {
+    result.day == key.day and result.pattern.calls.size == rows.size and every at in 0..rows.size {
+      result.pattern.calls[at].landing == rows[at].landing
+        and result.pattern.calls[at].boarding == rows[at].boarding
+    }
+  }
+
+  first = rows[0]
+  if rows.size < 2 {
+    fail BadCall { line: first.line, message: "this is its only call" }
+  }
+
+  start = to_minute(first.departure.as_first(day_start), first, key.day, local_zone)
+  var calls = List<Call>(), previous = start
+  for at, row in rows {
+    arrival = to_minute(row.arrival.near(previous), row, key.day, local_zone)
+    departure = if at == 0 {
+      start
+    } else {
+      to_minute(row.departure.near(arrival), row, key.day, local_zone)
+    }
+
+    if at > 0 and row.position == rows[at - 1].position {
+      fail BadCall { line: row.line, message: "two of its calls have the number {row.position}" }
+    }
+
+    if at > 0 and arrival < previous {
+      fail BadCall {
+        line: row.line,
+        message: "it reaches {row.landing} before it leaves {rows[at - 1].landing}",
+      }
+    }
+
+    if departure < arrival {
+      fail BadCall { line: row.line, message: "it leaves {row.landing} before it arrives there" }
+    }
+
+    calls.push(Call {
+      landing: row.landing,
+      arrival: arrival - start,
+      departure: departure - start,
+      boarding: row.boarding,
+    })
+
+    previous = departure
+  }
+
+  Sailing { day: key.day, start, pattern: Pattern { route: key.route, calls } }
+}
+
+fn to_minute(placed: WrittenTime, row: Row, day: Day, local_zone: Zone) -> Minute {
+  clock.service_minute(local_zone, day, placed) catch problem {
+    fail BadCall {
+      line: row.line,
+      message: "{clock.format_minute(placed.minute)} {problem.explanation()}",
+    }
+  }
+}

@@ -1,0 +1,116 @@
+import tzdata
+
+const header = "date,route,sailing,landing,arrival,departure,boarding"
+
+// C only allows drop-offs.
+fn read_text(text: Str, day_start: DayStart = 180) -> Listing {
+  known = landings.read(Source {
+    name: "landings.csv",
+    text: "landing,name,latitude,longitude,boarding\nA,A,0,0,\nB,B,0,0,\nC,C,0,0,drop-off\n",
+  })
+
+  rome = tzdata.load("Europe/Rome") else panic("that's a zone")
+  read(Source { name: "in", text }, known.by_id, rome, day_start)
+}
+
+fn Sailing.describe(self) -> Text {
+  calls = @pattern.calls.map(call => {
+    "{call.landing} {call.arrival}/{call.departure} {landings.boarding_word(call.boarding)}"
+  })
+
+  "{time.Date.from_day_number(@day)} {clock.format_minute(@start)}: {calls.join(", ")}"
+}
+
+// The sailings in a list, or else its problem.
+fn outcome(text: Str, day_start: DayStart = 180) -> Text {
+  listing = read_text(text, day_start) catch problem { return problem.describe() }
+  listing.sailings.map(sailing => sailing.describe()).join("; ")
+}
+
+// The same, for one sailing whose rows are given from the landing on.
+fn one_sailing(calls: [Str], date: Str = "2027-01-04", day_start: DayStart = 180) -> Text {
+  outcome(header + calls.map(call => "\n{date},Blu,1,{call}").join(""), day_start)
+}
+
+test "times become offsets from the first departure, and a blank one is the row's other time" {
+  expect one_sailing(["A,07:55,08:00,", "B,08:20,08:22,pick-up", "A,08:22,,"])
+    == "2027-01-04 08:00: A -5/0 both, B 20/22 pick-up, A 22/22 both"
+}
+
+test "a landing's restriction holds at every call, and a row can't lift it" {
+  expect one_sailing(["A,,08:00,", "C,,08:30,{each("", "drop-off")}"])
+    == "2027-01-04 08:00: A 0/0 both, C 30/30 drop-off"
+  word = each("both", "pick-up")
+  expect one_sailing(["A,,08:00,", "C,,08:30,{word}"])
+    == "in:3: boarding \"{word}\" allows more than landing C does, which is drop-off"
+}
+
+test "a boat that crosses midnight stays with its service day" {
+  expect one_sailing([
+    "A,,23:50,",
+    "B,23:59,{each("00:01", "24:01")},",
+    "A,,{each("00:20", "24:20")},",
+  ]) == "2027-01-04 23:50: A 0/0 both, B 9/11 both, A 30/30 both"
+}
+
+test "a boat that leaves after midnight stays with its service day" {
+  expect one_sailing(["A,23:58,{each("00:05", "24:05")},", "B,,03:10,"])
+    == "2027-01-04 24:05: A -7/0 both, B 185/185 both"
+}
+
+test "the first departure decides which end of the day a boat is at" {
+  expect one_sailing(["A,02:58,03:00,", "B,,03:10,"])
+    == "2027-01-04 03:00: A -2/0 both, B 10/10 both"
+  expect one_sailing(["A,,02:30,", "B,,03:10,"], day_start: 120)
+    == "2027-01-04 02:30: A 0/0 both, B 40/40 both"
+}
+
+test "a crossing takes as long as it really does when the clocks change" {
+  expect one_sailing(["A,,01:50,", "B,,03:10,"], "2027-03-27")
+    == "2027-03-27 25:50: A 0/0 both, B 20/20 both"
+  expect one_sailing(["A,,02:50+02:00,", "B,,02:10+01:00,"], "2027-10-30")
+    == "2027-10-30 26:50: A 0/0 both, B 20/20 both"
+  expect one_sailing(["A,,01:50,", "B,,02:10,"], "2027-03-27")
+    == "in:3: 2027-03-27 Blu 1: 26:10 doesn't exist on that day, because the clocks go forward"
+}
+
+test "a list that's sorted by landing numbers its calls" {
+  text = """
+    date,route,sailing,landing,departure,boarding,call
+    2027-01-04,Blu,2,A,09:20,,2
+    2027-01-04,Blu,1,A,08:00,,1
+    2027-01-04,Blu,1,B,08:20,,2
+    2027-01-04,Blu,2,B,09:00,,1
+    """
+  expect outcome(text)
+    == "2027-01-04 08:00: A 0/0 both, B 20/20 both; 2027-01-04 09:00: B 0/0 both, A 20/20 both"
+  expect outcome(text.replace("08:20,,2", "08:20,,1"))
+    == "in:4: 2027-01-04 Blu 1: two of its calls have the number 1"
+  expect outcome(text.replace("08:20,,2", "08:20,,")) == "in:4: call \"\" isn't a whole number"
+}
+
+test "notes are kept with their sailing and landing, and night boats are counted" {
+  listing =
+    read_text("{header},note\n2027-01-04,Blu,N,A,,00:30,,\n2027-01-04,Blu,N,B,,00:50,,High tide")
+  expect listing.notes
+    == [Note { column: "note", text: "High tide", place: "2027-01-04 Blu N at B" }]
+  expect listing.read_as_after_midnight == 1
+}
+
+test "what can't be a sailing is refused" {
+  expect one_sailing([]) == "in: it lists no sailings"
+  expect one_sailing(["A,,08:00,"]) == "in:2: 2027-01-04 Blu 1: this is its only call"
+  expect one_sailing(["A,,10:20,", "B,,10:10,"])
+    == "in:3: 2027-01-04 Blu 1: it reaches B before it leaves A"
+  expect one_sailing(["A,,10:00,", "B,10:20,10:19,"])
+    == "in:3: 2027-01-04 Blu 1: it leaves B before it arrives there"
+  expect one_sailing(["A,10:01,10:00,", "B,,10:19,"])
+    == "in:2: 2027-01-04 Blu 1: it leaves A before it arrives there"
+  expect one_sailing(["A,,,"]) == "in:2: the row has no time"
+  expect one_sailing(["Z,,08:00,"]) == "in:2: landing \"Z\" isn't in the list of landings"
+  expect one_sailing(["A,,08:00:30,"])
+    == "in:2: departure \"08:00:30\" isn't a whole minute from 00:00 to 47:59"
+  expect one_sailing(["A,,08:00,"], "2027-02-29")
+    == "in:2: date \"2027-02-29\" isn't a date such as 2027-07-17"
+  expect outcome(header.replace("boarding", "bording")) == "in:1: there's no column named boarding"
+}
