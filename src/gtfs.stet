@@ -22,7 +22,7 @@ pub type Table =
 
 pub fn Table.file_name(self) -> Text { "{@name}.txt" }
 
-pub const weekday_columns: List<Text> = [
+const weekday_columns: List<Text> = [
   "monday", "tuesday", "wednesday", "thursday", "friday", "saturday", "sunday",
 ]
 
