@@ -1,0 +1,35 @@
+// Keeps a feed in a folder of its own.
+import file_trees
+import io
+import system
+import ./gtfs { Feed, Table }
+
+// The folder holds something that replacing it would remove.
+pub data OtherFile { name: Text }
+
+// The new folder takes the old one's place in one step, so a planner never finds a mix of the two.
+pub fn save(folder: Path, feed: Feed) {
+  claim before file_trees.save_tree_with(replaced, _, _) {
+    check_holds_only_tables(replaced) returned _
+  }
+
+  check_holds_only_tables(folder)
+  options = system.TreeOptions {
+    max_total_bytes: Size.largest(),
+    mode: 0o666,
+    allow_empty_target: true,
+    replace_target: true,
+  }
+
+  file_trees.save_tree_with(folder, options, tree => {
+    for kind, text in feed { tree.add_file(kind.file_name(), fill: add => add(text)) }
+  })
+}
+
+fn check_holds_only_tables(folder: Path) {
+  entries = io.list(folder) catch io.Error { reason: :missing, .. } { return }
+  for entry in entries {
+    is_table = entry.stat.kind is :file and Table.all.any(kind => kind.file_name() == entry.name)
+    if not is_table { fail OtherFile { name: "{entry.name}" } }
+  }
+}
