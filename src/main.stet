@@ -10,6 +10,7 @@ import ./feed_folder
 import ./gtfs { Feed, Operator }
 import ./landings
 import ./listing
+import ./report
 import ./sailings { Sailing }
 import ./sheet { Source }
 import ./timetable
@@ -74,6 +75,11 @@ fn condense(file: cli.File, options: Condense) {
       )
       else => Failure.write_failed("couldn't save the tables: {e}")
     }
+  }
+
+  summary = report.summary(listed, schedules, day_start)
+  io.write_stdout(summary + report.unpublished(known.notes + listed.notes)) catch e {
+    fail Failure.write_failed("the tables were saved, but the report was lost: {e.unquoted()}")
   }
 }
 

@@ -1,7 +1,8 @@
 // These tests run the real main on a simulated machine.
 import ./samples
 import server/scenarios {
-  CommandResult, check_all_or_nothing, check_concurrent, read_file, run_command, write_file,
+  CommandResult, check_all_or_nothing, check_concurrent, read_file, run_command, start_command,
+  write_file,
 }
 
 const landings_text = """
@@ -58,6 +59,45 @@ test "condense writes the tables, and a later run replaces them all" with scenar
       P1-1,25:00:00,25:00:00,MUR,2,1,0
 
       """
+  })
+}
+
+test "the report has every note, from both files and from any column" with scenarios {
+  with_tool(() => {
+    write_file("day.csv", day_boats.replace("\n", ",\n").replace("note,", "note,Boat") + ",Serena")
+    result = run_command(condensing("day.csv"))
+    expect result.stdout == """
+      Condensed 3 sailings into 1 pattern, with 1 repeating interval and 0 single trips.
+
+      The tables have no field for these notes, so the planner won't show them:
+      note: Steep steps
+        landing MUR
+      note: High tide
+        2027-01-04 Blu 1 at MUR
+        2027-01-04 Blu 2 at MUR
+      boat: Serena
+        2027-01-04 Blu 3 at MUR
+
+      """
+  })
+}
+
+test "the report says when a boat was read as after midnight" with scenarios {
+  with_tool(() => {
+    write_file("landings.csv", landings_text.replace("Steep steps", ""))
+    expect run_command(condensing("night.csv")).stdout == """
+      Condensed 1 sailing into 1 pattern, with 0 repeating intervals and 1 single trip.
+      Read 1 sailing listed before 03:00 as after midnight, at the end of the listed day.
+
+      """
+  })
+}
+
+test "a run whose report is lost doesn't count as a success" with scenarios {
+  with_tool(() => {
+    process = start_command(condensing("day.csv"))
+    process.close_output()
+    expect process.wait_for_exit(1m) == 3
   })
 }
 
