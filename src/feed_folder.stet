@@ -33,3 +33,11 @@ fn check_holds_only_tables(folder: Path) {
     if not is_table { fail OtherFile { name: "{entry.name}" } }
   }
 }
+
+// The tables are read through one open folder, so they all come from the same save.
+pub fn load(path: Path) -> Feed {
+  folder = io.Folder.open_to_read(path)
+  var feed = Feed()
+  for kind in Table.all { feed[kind] = folder.read_text(kind.file_name()) }
+  feed
+}

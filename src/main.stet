@@ -20,6 +20,7 @@ data Options { command: Command }
 
 type Command =
   | condense(sailings: cli.File, Condense)  // write the tables for a CSV file of sailings
+  | expand(folder: cli.File)                // print every sailing in the tables that condense wrote
 
 data Condense {
   landings: cli.File,              // the CSV file that says where the landings are
@@ -121,9 +122,27 @@ fn read_input(path: Path, out: Path) -> Source {
   Source { name: "{path}", text }
 }
 
+fn expand(folder: Path) {
+  feed = feed_folder.load(folder) catch e { fail Failure.read_failed(e.unquoted()) }
+  (timezone, found) = (expansion.timezone(feed), expansion.expand(feed)) catch e {
+    fail Failure.bad_data(e.describe())
+  }
+
+  local_zone = tzdata.load(timezone)
+    else fail Failure.bad_data("agency.txt: {timezone} isn't a known time zone")
+  text = listing.write(found, local_zone) catch e {
+    fail Failure.bad_data("a sailing of {e.route} on {e.date} has a time outside 00:00 to 47:59")
+  }
+
+  io.write_stdout(text) catch e {
+    fail Failure.write_failed("the output is incomplete: {e.unquoted()}")
+  }
+}
+
 fn run(command: Command) {
   match command {
     :condense(file, options) => condense(file, options)
+    :expand(folder) => expand(folder.path())
   }
 }
 

@@ -168,6 +168,69 @@ test "the check before saving notices a boat that's missing, extra or changed" {
   expect not expands_to(feed, changed)
 }
 
+// Sorted and written as expand does it. It has a relief boat, and boats on both nights when the
+// clocks change, one of which leaves in each of the two hours that read alike.
+const awkward_boats = """
+  date,route,sailing,landing,arrival,departure,boarding
+  2027-03-27,"Notte; ""A"", B",1,AIR,25:45,25:50,pick-up
+  2027-03-27,"Notte; ""A"", B",1,MUR,27:10,27:10,drop-off
+  2027-10-30,Blu,1,AIR,08:00,08:00,both
+  2027-10-30,Blu,1,MUR,08:30,08:30,drop-off
+  2027-10-30,Blu,2,AIR,08:00,08:00,both
+  2027-10-30,Blu,2,MUR,08:30,08:30,drop-off
+  2027-10-30,Blu,3,AIR,26:40+02:00,26:40+02:00,both
+  2027-10-30,Blu,3,MUR,26:10+01:00,26:10+01:00,drop-off
+  2027-10-30,Blu,4,AIR,26:40+01:00,26:40+01:00,both
+  2027-10-30,Blu,4,MUR,27:10,27:10,neither
+
+  """
+
+test "expand prints the list that was condensed" with scenarios {
+  with_tool(() => {
+    write_file("awkward.csv", awkward_boats)
+    expect run_command(condensing("awkward.csv")).exit_code == 0
+    expect run_command("expand feed") == CommandResult { stdout: awkward_boats }
+  })
+}
+
+// Characters that mean something to a CSV reader, or to its guess at the separator.
+table NamePart | text: Str {
+  comma        | ","
+  semicolon    | ";"
+  bar          | "|"
+  quote        | "\"\""
+  digit        | "1"
+  accent       | "ù"
+}
+
+test "any name survives the tables" (parts: List<NamePart>) with scenarios {
+  name = "\"{parts.map(part => part.text).join("")},\""
+  listed = awkward_boats.replace("Blu", name).replace("MUR", name)
+  with_tool(() => {
+    write_file("landings.csv", landings_text.replace("MUR", name).replace("Aeroporto", name))
+    write_file("awkward.csv", listed)
+    expect run_command(condensing("awkward.csv")).exit_code == 0
+    expect run_command("expand feed") == CommandResult { stdout: listed }
+  })
+}
+
+test "expand refuses tables that it can't list" with scenarios {
+  with_tool(() => {
+    expect run_command("expand feed") == refusal(2, "feed: no such file or folder")
+    expect run_command(condensing("night.csv")).exit_code == 0
+    write_file(
+      "feed/stop_times.txt",
+      (read_file("feed/stop_times.txt") else "").replace("25:", "48:"),
+    )
+    expect run_command("expand feed")
+      == refusal(1, "a sailing of Notte on 2027-01-04 has a time outside 00:00 to 47:59")
+    write_file("feed/agency.txt", "agency_timezone\nVenice\n")
+    expect run_command("expand feed") == refusal(1, "agency.txt: Venice isn't a known time zone")
+    write_file("feed/trips.txt", "")
+    expect run_command("expand feed") == refusal(1, "trips.txt: it's empty")
+  })
+}
+
 test "whatever fails, the tables are all old or all new" with scenarios {
   with_tool(() => {
     expect run_command(condensing("day.csv")).exit_code == 0
