@@ -74,7 +74,7 @@ fn condense(file: cli.File, options: Condense) {
       feed_folder.OtherFile(other) => Failure.bad_option(
         "--out holds {other.name}, which isn't one of the tables, so it wasn't replaced"
       )
-      else => Failure.write_failed("couldn't save the tables: {e}")
+      else => Failure.write_failed("couldn't save the tables in {options.out.path()}: {e}")
     }
   }
 

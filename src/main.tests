@@ -149,6 +149,13 @@ test "a folder with anything but tables in it isn't replaced" with scenarios {
   })
 }
 
+test "a folder that can't be made is named" with scenarios {
+  with_tool(() => {
+    expect run_command(condensing("day.csv").replace("feed", "missing/feed"))
+      == refusal(3, "couldn't save the tables in missing/feed: no such file or folder")
+  })
+}
+
 test "an input with a table's name isn't replaced" with scenarios {
   with_tool(() => {
     write_file("feed/trips.txt", day_boats)
