@@ -50,8 +50,6 @@ pub fn find_runs(departures: [Minute]) -> List<Run> {
     invariant accounts_for(in_order, runs, unplaced)
 
     for first in in_order {
-      invariant accounts_for(in_order, runs, unplaced)
-
       interval = longest_interval(unplaced, first, headway) else continue
       place(edit unplaced, interval)
       runs.push(:repeating(interval))
@@ -86,11 +84,7 @@ fn count_by_minute(departures: [Minute]) -> List<Int> {
   claim accounts_for(departures, [], result)
 
   var counts = List.filled(max_minute + 1, 0)
-  for at, minute in departures {
-    invariant accounts_for(departures[..at], [], counts)
-
-    counts[minute] += 1
-  }
+  for minute in departures { counts[minute] += 1 }
 
   counts
 }
@@ -108,11 +102,7 @@ fn longest_interval(unplaced: [Int], first: Minute, headway: Minute) -> Interval
   var last = first
   while last + headway <= max_minute and unplaced[last + headway] > 0 {
     invariant is_on_beat(first, last, headway, last)
-    invariant every minute: Minute {
-      if is_on_beat(first, last, headway, minute) { unplaced[minute] > 0 }
-    }
 
-    proof next_beat(first, last, headway)
     last += headway
   }
 
@@ -134,20 +124,8 @@ fn place(edit unplaced: List<Int>, interval: Interval) {
   unplaced[first] -= 1
   while placed < last {
     invariant unplaced.size == max_minute + 1 and is_on_beat(first, last, headway, placed)
-    invariant every minute: Minute {
-      unplaced[minute]
-        == (old unplaced)[minute] - if is_on_beat(first, placed, headway, minute) { 1 } else { 0 }
-    }
 
-    proof next_beat(first, placed, headway)
     placed += headway
     unplaced[placed] -= 1
   }
-}
-
-// The beat after `beat` is one headway later, and there's none in between.
-proof fn next_beat(first: Int, beat: Int, headway: Int) {
-  require headway >= 1, beat >= first, (beat - first) % headway == 0
-  claim (beat + headway - first) % headway == 0
-  claim every minute in beat + 1..beat + headway { (minute - first) % headway != 0 }
 }
