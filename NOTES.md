@@ -6,7 +6,9 @@
   with a row for each call at a landing, and a second one that says where the landings are.
 - **When does a service day end?** A boat listed at 00:30 could open its date or close it. The date
   is taken as the service day, which by default runs from 03:00 to 03:00. An operator whose first
-  morning boat leaves before 03:00 has to say so, or that boat is published a day late.
+  morning boat leaves before 03:00 has to set `--day-starts`, or that boat is published a day late.
+  The report counts the sailings that were read as after midnight. A list that changes the date at
+  midnight, partway through a sailing, isn't supported: those rows count as another sailing.
 - **Is a sailing's number part of the sailing?** It's taken as only a way to tell which rows belong
   together. A repeating interval has no field for each boat's number, so numbers aren't published.
 
@@ -20,3 +22,27 @@
 5. A boat after midnight stays with its service day.
 6. Every note that the tables have no field for is reported to me.
 7. A run that fails never leaves the planner half a timetable, and no run removes my other files.
+
+## Other rules
+- An interval has at least three boats. The shortest headways are taken first, a day at a time, and
+  days with the same interval share one trip.
+- An interval has exact times, and its `end_time` is one second after its last boat leaves.
+- A trip's id, such as P2-5, gives its pattern's number and its own. Ids may change with the list,
+  but not with the order of its sailings.
+- A calendar has the fewest exceptions that any weekly rule and range of dates would allow.
+- Routes are published as ferries. A landing at which no boat calls is left out.
+- The first mistake stops the run, and is reported with its file and line. A list with no sailings
+  is one, as are a sailing with one call, times that go backwards, and a row whose `boarding` allows
+  more than its landing's.
+- The `boarding` column has to be there even if it's blank, so that a misspelled one is noticed.
+- Times are whole minutes from 00:00 to 47:59. Within a sailing, a time under 24:00 that's more
+  than twelve hours before the one beside it is after midnight.
+- GTFS counts elapsed time from twelve hours before noon, so around a change of the clocks its times
+  differ from the listed ones by an hour. `expand` gives the listed ones. A time that the clocks
+  skip is refused, and so is one that GTFS would have to write as negative.
+- `--out` is replaced as a whole. It's refused if it's a link, if it holds an input or anything but
+  the eight tables, or if the folder above it is missing.
+- `expand` numbers each day's sailings from 1, writes times after midnight as 24:00 and later, and
+  has no notes. To condense its list again, use the same `--day-starts` and `--timezone`.
+- `expand` needs all eight tables, and refuses what `condense` never writes, such as an interval
+  without exact times.
