@@ -7,8 +7,7 @@
 - **When does a service day end?** A boat listed at 00:30 could open its date or close it. The date
   is taken as the service day, which by default runs from 03:00 to 03:00. An operator whose first
   morning boat leaves before 03:00 has to set `--day-starts`, or that boat is published a day late.
-  The report counts the sailings that were read as after midnight. A list that changes the date at
-  midnight, partway through a sailing, isn't supported: those rows count as another sailing.
+  The report counts the sailings that were read as after midnight.
 - **Is a sailing's number part of the sailing?** It's taken as only a way to tell which rows belong
   together. A repeating interval has no field for each boat's number, so numbers aren't published.
 
@@ -37,6 +36,8 @@
 - The `boarding` column has to be there even if it's blank, so that a misspelled one is noticed.
 - Times are whole minutes from 00:00 to 47:59. Within a sailing, a time under 24:00 that's more
   than twelve hours before the one beside it is after midnight.
+- A sailing that's listed before the day starts is refused if the same route and label ended between
+  noon and midnight on the date before, since that looks like one sailing whose date changed.
 - GTFS counts elapsed time from twelve hours before noon, so around a change of the clocks its times
   differ from the listed ones by an hour. `expand` gives the listed ones. A time that the clocks
   skip is refused, and so is one that GTFS would have to write as negative.

@@ -55,18 +55,37 @@ pub fn read(
     fail Problem { file: source.name, line: none, message: "it lists no sailings" }
   }
 
-  for key, edit calls in by_sailing {
-    calls.sort_by(call => call.position)
+  for _, edit calls in by_sailing { calls.sort_by(call => call.position) }
+  for key, calls in by_sailing {
     sailing = assemble(key, calls, local_zone, day_start) catch bad {
       fail Problem { file: source.name, line: bad.line, message: "{key.describe()}: {bad.message}" }
     }
 
     listing.sailings.push(sailing)
-    if calls[0].departure.minute < day_start { listing.read_as_after_midnight += 1 }
+    if calls[0].departure.minute < day_start {
+      listing.read_as_after_midnight += 1
+      if ends_the_evening_before(by_sailing, key) {
+        fail Problem {
+          file: source.name,
+          line: calls[0].line,
+          message: "{key.describe()}: {split_at_midnight}",
+        }
+      }
+    }
   }
 
   listing.sailings.sort()
   listing
+}
+
+const split_at_midnight: Str = "this seems to continue the evening before's sailing: give it that date, or if it's a separate one, write its time as 24:00 or later"
+
+// A list that changes the date at midnight cuts a sailing in two, and the second part would be
+// published a day late.
+fn ends_the_evening_before(by_sailing: Map<SailingKey, List<Row>>, key: SailingKey) -> Bool {
+  day = Day.of(key.day - 1) else return false
+  rows = by_sailing.get(SailingKey { ..key, day }) else return false
+  rows.last() is some(row) and 12 * 60 <= row.departure.minute < 24 * 60
 }
 
 fn read_key(row: Sheet) -> SailingKey {

@@ -58,6 +58,19 @@ test "a boat that leaves after midnight stays with its service day" {
     == "2027-01-04 24:05: A -7/0 both, B 185/185 both"
 }
 
+test "a sailing whose date changes at midnight isn't taken for two" {
+  text = """
+    {header}
+    2027-01-04,Blu,N,A,,23:40,
+    2027-01-04,Blu,N,B,,23:55,
+    2027-01-05,Blu,N,A,,00:10,
+    2027-01-05,Blu,N,B,,00:25,
+    """
+  expect outcome(text) == "in:4: 2027-01-05 Blu N: {split_at_midnight}"
+  expect read_text(text.replace("00:10", "24:10")).sailings.size == 2
+  expect read_text(text.replace("23:", "00:")).sailings.size == 2
+}
+
 test "the first departure decides which end of the day a boat is at" {
   expect one_sailing(["A,02:58,03:00,", "B,,03:10,"])
     == "2027-01-04 03:00: A -2/0 both, B 10/10 both"
