@@ -78,7 +78,7 @@ pub fn WrittenTime.as_first(self, day_start: DayStart) -> WrittenTime {
 
 // Places one of a sailing's other times, given the one beside it. A time that's a little too early
 // stays too early, so that a slip of the pen is refused and not read as a crossing of 23 hours.
-pub fn WrittenTime.near(self, neighbor: Minute) -> WrittenTime {
+pub fn WrittenTime.near(self, neighbor: ClockMinute) -> WrittenTime {
   // A time within twelve hours of its neighbor is recovered from what the clock reads.
   claim every actual: ClockMinute {
     if (@minute == actual or @minute == actual - minutes_per_day)

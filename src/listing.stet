@@ -143,15 +143,20 @@ fn assemble(key: SailingKey, rows: [Row], local_zone: Zone, day_start: DayStart)
     fail BadCall { line: first.line, message: "this is its only call" }
   }
 
-  start = to_minute(first.departure.as_first(day_start), first, key.day, local_zone)
-  var calls = List<Call>(), previous = start
+  // Times are placed by the clock, and then converted. The two differ when the clocks change.
+  placed_start = first.departure.as_first(day_start)
+  start = to_minute(placed_start, first, key.day, local_zone)
+  var calls = List<Call>(), previous = start, placed_previous = placed_start
   for at, row in rows {
-    arrival = to_minute(row.arrival.near(previous), row, key.day, local_zone)
-    departure = if at == 0 {
-      start
+    placed_arrival = row.arrival.near(placed_previous.minute)
+    placed_departure = if at == 0 {
+      placed_start
     } else {
-      to_minute(row.departure.near(arrival), row, key.day, local_zone)
+      row.departure.near(placed_arrival.minute)
     }
+
+    arrival = to_minute(placed_arrival, row, key.day, local_zone)
+    departure = if at == 0 { start } else { to_minute(placed_departure, row, key.day, local_zone) }
 
     if at > 0 and row.position == rows[at - 1].position {
       fail BadCall { line: row.line, message: "two of its calls have the number {row.position}" }
@@ -176,6 +181,7 @@ fn assemble(key: SailingKey, rows: [Row], local_zone: Zone, day_start: DayStart)
     })
 
     previous = departure
+    placed_previous = placed_departure
   }
 
   Sailing { day: key.day, start, pattern: Pattern { route: key.route, calls } }

@@ -87,6 +87,13 @@ test "a crossing takes as long as it really does when the clocks change" {
     == "in:3: 2027-03-27 Blu 1: 26:10 doesn't exist on that day, because the clocks go forward"
 }
 
+test "twelve hours is counted on the clock, even on a night when it changes" {
+  date = each("2027-01-04", "2027-03-27", "2027-10-30")
+  expect one_sailing(["A,,27:10,", "B,,15:09,"], date).ends_with("B 719/719 both")
+  expect one_sailing(["A,,27:10,", "B,,15:10,"], date).ends_with("it reaches B before it leaves A")
+  expect one_sailing(["A,,27:00,", "B,27:10,15:09,"], date).ends_with("B 10/729 both")
+}
+
 test "a list that's sorted by landing numbers its calls" {
   text = """
     date,route,sailing,landing,departure,boarding,call
