@@ -94,8 +94,68 @@ pub fn WrittenTime.near(self, neighbor: ClockMinute) -> WrittenTime {
   }
 }
 
+// From 0001-01-01 to 9998-12-30, since the zone library's claims leave out the years 0 and 9999.
+pub spec fn is_in_proved_years(day: Day) -> Bool { -719_162 <= day <= 2_932_530 }
+
+// The moment that a planner takes a minute of a service day to be.
+spec fn moment_of(local_zone: Zone, day: Day, minute: Int) -> Moment {
+  (origin(local_zone, day) else Moment.epoch()) + 1m * minute
+}
+
+// What the clocks read at a moment, in microseconds from 00:00 on a service day.
+spec fn micros_on_clock(local_zone: Zone, day: Day, moment: Moment) -> Int {
+  moment.micros() + 1_000_000 * local_zone.offset_at(moment).seconds - day * 24h.micros()
+}
+
+// What the clocks read at a minute of a service day, in minutes from 00:00 on that day.
+pub spec fn on_clock(local_zone: Zone, day: Day, minute: Int) -> Int {
+  micros_on_clock(local_zone, day, moment_of(local_zone, day, minute)) / 1m.micros()
+}
+
+// Whether the clocks read this time at a minute of a service day, with its offset if it has one.
+// With `is_next_day`, they have to read it on the day after.
+pub spec fn WrittenTime.is_at(
+  self,
+  local_zone: Zone,
+  day: Day,
+  minute: Int,
+  is_next_day: Bool,
+) -> Bool {
+  on_clock(local_zone, day, minute) == @minute + (if is_next_day { 24 * 60 } else { 0 })
+    and if @utc_offset is some(offset) {
+      local_zone.offset_at(moment_of(local_zone, day, minute)).seconds == offset * 60
+    }
+}
+
+// The same for a time beside another in its sailing, which is at the minute `neighbor`. A time
+// under 24:00 is after midnight if it's more than twelve hours before that one.
+pub spec fn WrittenTime.is_beside(
+  self,
+  local_zone: Zone,
+  day: Day,
+  minute: Int,
+  neighbor: Int,
+) -> Bool {
+  is_next_day = @minute < 24 * 60 and @minute < on_clock(local_zone, day, neighbor) - 12 * 60
+  @is_at(local_zone, day, minute, is_next_day)
+}
+
 // Converts a time that has been placed to a minute of its service day.
 pub fn service_minute(local_zone: Zone, day: Day, written: WrittenTime) -> Minute {
+  // The planner sends people to the landing when the clocks read what the operator wrote.
+  claim if succeeds and is_in_proved_years(day) {
+    written.is_at(local_zone, day, result, is_next_day: false)
+  }
+
+  // It never guesses between two moments at which they read alike.
+  claim if succeeds and is_in_proved_years(day) and written.utc_offset is none {
+    every other: Moment {
+      if micros_on_clock(local_zone, day, other) == written.minute * 1m.micros() {
+        other == moment_of(local_zone, day, result)
+      }
+    }
+  }
+
   reading = clock_reading(day, written.minute) else fail TimeProblem.outside_day
   moments: List<Moment> = match local_zone.to_moment(reading) {
     :unique(only) => [only]
@@ -131,6 +191,10 @@ pub fn clock_text(local_zone: Zone, day: Day, minute: Minute) -> Text? {
 
 // The moment from which GTFS counts a service day's times.
 fn origin(local_zone: Zone, day: Day) -> Moment? {
+  claim if result is some(start) and is_in_proved_years(day) {
+    micros_on_clock(local_zone, day, start + 12h) == 12h.micros()
+  }
+
   match local_zone.to_moment(try clock_reading(day, 12 * 60)) {
     :unique(noon) | :ambiguous(noon, _) => noon - 12h
     :skipped(_, _) => none
@@ -138,6 +202,12 @@ fn origin(local_zone: Zone, day: Day) -> Moment? {
 }
 
 fn clock_reading(day: Day, minute: ClockMinute) -> LocalTime? {
+  claim if result is some(reading) {
+    reading.date.at(reading.time).micros() == day * 24h.micros() + minute * 1m.micros()
+  }
+
+  claim if result is some(reading) and is_in_proved_years(day) { 0 < reading.date.year < 9999 }
+
   date = time.Date.from_day_number(try Day.of(day + minute / minutes_per_day))
   LocalTime { date, time: time.TimeOfDay.from_ms_since_midnight(minute % minutes_per_day * 60_000) }
 }

@@ -129,13 +129,55 @@ fn read_time(row: Sheet, column: Str) -> WrittenTime? {
   written
 }
 
-fn assemble(key: SailingKey, rows: [Row], local_zone: Zone, day_start: DayStart) -> Sailing {
-  // Each call keeps its row's landing and restriction, and the sailing keeps its service day.
-  claim if succeeds {
-    result.day == key.day and result.pattern.calls.size == rows.size and every at in 0..rows.size {
-      result.pattern.calls[at].landing == rows[at].landing
-        and result.pattern.calls[at].boarding == rows[at].boarding
+// Whether a sailing has its key's day and route, and a call for each row with that row's landing
+// and restriction.
+spec fn has_calls(sailing: Sailing, key: SailingKey, rows: [Row]) -> Bool {
+  calls = sailing.pattern.calls
+  sailing.day == key.day
+    and sailing.pattern.route == key.route
+    and calls.size == rows.size
+    and every at in 0..rows.size {
+      calls[at].landing == rows[at].landing and calls[at].boarding == rows[at].boarding
     }
+}
+
+// Whether a sailing's times are its rows'. It leaves on the next day if it's listed before the day
+// starts, and each of its other times follows from the one beside it.
+spec fn has_times(sailing: Sailing, rows: [Row], local_zone: Zone, day_start: DayStart) -> Bool {
+  Sailing { day, start, pattern } = sailing
+  calls = pattern.calls
+  calls.size == rows.size >= 1
+    and calls[0].departure == 0
+    and rows[0].departure.is_at(local_zone, day, start, rows[0].departure.minute < day_start)
+    and rows[0].arrival.is_beside(local_zone, day, start + calls[0].arrival, start)
+    and every at in 1..rows.size {
+      arrival = start + calls[at].arrival
+      rows[at].arrival.is_beside(local_zone, day, arrival, start + calls[at - 1].departure)
+        and rows[at].departure.is_beside(local_zone, day, start + calls[at].departure, arrival)
+    }
+}
+
+spec fn runs_forward(calls: [Call]) -> Bool {
+  every at in 0..calls.size {
+    calls[at].arrival <= calls[at].departure
+      and (at == 0 or calls[at - 1].departure <= calls[at].arrival)
+  }
+}
+
+fn assemble(key: SailingKey, rows: [Row], local_zone: Zone, day_start: DayStart) -> Sailing {
+  claim if succeeds { has_calls(result, key, rows) }
+  claim if succeeds and clock.is_in_proved_years(key.day) {
+    has_times(result, rows, local_zone, day_start)
+  }
+
+  // No boat is published for another service day, unless the operator wrote that it's later.
+  claim if succeeds and clock.is_in_proved_years(key.day) and rows[0].departure.minute < 24 * 60 {
+    day_start <= clock.on_clock(local_zone, key.day, result.start) < day_start + 24 * 60
+  }
+
+  // Every boat goes somewhere, and none arrives before it has left.
+  claim if succeeds {
+    result.pattern.calls.size >= 2 and runs_forward(result.pattern.calls)
   }
 
   first = rows[0]
@@ -148,6 +190,21 @@ fn assemble(key: SailingKey, rows: [Row], local_zone: Zone, day_start: DayStart)
   start = to_minute(placed_start, first, key.day, local_zone)
   var calls = List<Call>(), previous = start, placed_previous = placed_start
   for at, row in rows {
+    invariant calls.size == at and runs_forward(calls)
+    invariant previous == start + if at == 0 { 0 } else { calls[at - 1].departure }
+    invariant if clock.is_in_proved_years(key.day) {
+      clock.on_clock(local_zone, key.day, previous) == placed_previous.minute
+    }
+
+    invariant if clock.is_in_proved_years(key.day) and at > 0 {
+      has_times(
+        Sailing { day: key.day, start, pattern: Pattern { route: key.route, calls } },
+        rows[..at],
+        local_zone,
+        day_start,
+      )
+    }
+
     placed_arrival = row.arrival.near(placed_previous.minute)
     placed_departure = if at == 0 {
       placed_start
