@@ -2,6 +2,8 @@
 import csv
 import unicode
 
+part sheet_spec
+
 // A file's contents, and the name by which its problems are reported.
 pub data Source { name: Text, text: Text }
 
@@ -20,21 +22,37 @@ pub type Sheet {
   names: List<Text> = [],
   other_columns: List<Size> = [],
 }
+  claim not @reader.is_exact()
 
 // Columns are found by name, in any order and any case. Those that aren't listed here hold notes.
 pub fn open(source: Source, required: [Str], optional: [Str] = []) -> Sheet {
+  claim if succeeds {
+    result.records_left() == records(source, required + optional)
+  }
+
   // Where decimals have a comma, as in Italy, spreadsheets separate cells with semicolons.
   var sheet = Sheet {
     file: source.name,
     reader: csv.reader(source.text, csv.guess_separator(source.text)),
   }
 
+  spec rows = sheet.rows_left()
+  prove rows == filled_rows(
+    csv.table_of(csv.without_bom(source.text, true), csv.guess_separator(source.text))
+  )
   if not sheet.next_filled_row() {
     fail Problem { file: source.name, line: none, message: "it's empty" }
   }
 
   sheet.names = sheet.reader.row.map(name => unicode.trim(name).lower_ascii())
+  spec opened = sheet
+  prove rows.size > 0 and rows[0] == sheet.reader.row and rows[1..] == sheet.rows_left()
+  prove sheet.names == rows[0].map(name => trimmed(name).lower_ascii())
   for at, name in sheet.names {
+    invariant sheet.names == opened.names and identical(sheet.reader, opened.reader)
+    invariant sheet.other_columns
+      == range_list(0, at).filter(other => not (required + optional).has(opened.names[other]))
+
     if not required.has(name) and not optional.has(name) {
       sheet.other_columns.push(at)
     } else if sheet.names[..at].has(name) {
@@ -46,11 +64,18 @@ pub fn open(source: Source, required: [Str], optional: [Str] = []) -> Sheet {
     if not sheet.names.has(name) { fail sheet.problem("there's no column named {name}") }
   }
 
+  prove sheet.other_columns == note_columns(sheet.names, required + optional)
+  prove rows[1..] == sheet.rows_left()
   sheet
 }
 
 // Moves to the next row, or returns false if there is none.
 pub fn Sheet.next(edit self) -> Bool {
+  // No row is skipped or read twice.
+  claim if succeeds {
+    (old self).records_left() == if result { [@record()] + @records_left() } else { [] }
+  }
+
   if not @next_filled_row() { return false }
   if @reader.row.size != @names.size {
     fail @problem(
@@ -62,17 +87,33 @@ pub fn Sheet.next(edit self) -> Bool {
 }
 
 fn Sheet.next_filled_row(edit self) -> Bool {
+  claim @names == old @names and @other_columns == old @other_columns
+  claim if succeeds {
+    (old self).rows_left() == if result { [@reader.row] + @rows_left() } else { [] }
+  }
+
   loop {
+    invariant not @reader.is_exact() and @rows_left() == (old self).rows_left()
+
+    spec before = csv.table_of(@reader.remaining(), @reader.separator_byte())
     has_row = @reader.next() catch e {
       fail Problem { file: @file, line: e.line, message: "{e.kind.message()}" }
     }
 
     if not has_row { return false }
+    spec after = csv.table_of(@reader.remaining(), @reader.separator_byte())
+    prove before == [before[0]] + after
+    prove as_texts(before[0]) == @reader.row
+    proof filled_rows_step(before[0], after)
     if @reader.row.any(cell => not cell.is_blank()) { return true }
   }
 }
 
-pub fn Sheet.has_column(self, column: Str) -> Bool { @names.has(column) }
+pub fn Sheet.has_column(self, column: Str) -> Bool {
+  claim result == @record().has_column(column)
+
+  @names.has(column)
+}
 
 pub fn Sheet.line(self) -> Int { @reader.line }
 
@@ -87,12 +128,16 @@ pub fn Sheet.bad_cell(self, column: Str, complaint: Str) -> Problem {
 
 // The cell without the spaces around it. An optional column that isn't there is blank.
 pub fn Sheet.cell(self, column: Str) -> Str {
+  claim result == @record().cell(column)
+
   at = @names.find(column) else return ""
   unicode.trim(@reader.row[at])
 }
 
 // A cell that holds a name or an id.
 pub fn Sheet.name(self, column: Str) -> Str {
+  claim if succeeds { result == @record().cell(column) }
+
   text = @cell(column)
   if text.is_empty() { fail @problem("{column} is blank") }
   if not is_one_line(text) {
@@ -107,6 +152,8 @@ pub fn is_one_line(text: Str) -> Bool { text.bytes.all(byte => byte >= ' ' and b
 
 // Whatever this row has in the columns that weren't asked for. `place` says what the row is about.
 pub fn Sheet.notes(self, place: Str) -> List<Note> {
+  claim result == @record().notes(place)
+
   var notes = List<Note>()
   for at in @other_columns {
     text = unicode.trim(@reader.row[at])
