@@ -1,18 +1,61 @@
 // Reads the operator's landings: where each one is, and what passengers may do there.
 import ./sailings { Boarding, drop_off_only, pick_up_only, unrestricted }
-import ./sheet { Note, Sheet, Source }
+import ./sheet { Note, Record, Sheet, Source }
 
 // The coordinates are kept as text, so that the planner gets the digits that were given.
 pub data Landing { name: Text, latitude: Text, longitude: Text, boarding: Boarding }
 
 pub data Landings { by_id: Map<Text, Landing>, notes: List<Note> }
 
+// The rows of a landings file. Only these columns reach the tables.
+pub spec fn records(source: Source) -> [Record] {
+  sheet.records(source, ["landing", "name", "latitude", "longitude", "boarding"])
+}
+
+spec fn is_read_from(by_id: Map<Text, Landing>, row: Record) -> Bool {
+  by_id.get(row.cell("landing")) is some(landing)
+    and landing.name == row.cell("name")
+    and landing.boarding
+      == (written_boarding(row) else Boarding { picks_up: true, drops_off: true })
+}
+
+// What a row's boarding column allows, or none if it's blank.
+pub spec fn written_boarding(row: Record) -> Boarding? {
+  word = row.cell("boarding").lower_ascii()
+  if word == "" { return none }
+  Boarding {
+    picks_up: word == "both" or word == "pick-up",
+    drops_off: word == "both" or word == "drop-off",
+  }
+}
+
+spec fn notes_in(rows: [Record]) -> [Note] {
+  rows.flat_map(row => row.notes("landing {row.cell("landing")}"))
+}
+
 pub fn read(source: Source) -> Landings {
+  // Each row is one landing, with the restriction that's written there.
+  claim if succeeds {
+    result.by_id.size == records(source).size
+      and every row in records(source) { is_read_from(result.by_id, row) }
+  }
+
+  claim if succeeds { result.notes == notes_in(records(source)) }
+
   // The boarding column has to be there even if it's blank, or a misspelled one would be taken for
   // notes, and its restrictions lost.
   var rows = sheet.open(source, ["landing", "name", "latitude", "longitude", "boarding"])
   var landings = Landings { by_id: Map(), notes: [] }
+  spec all = records(source)
+  prove rows.records_left() == all
   while rows.next() {
+    spec done = landings.by_id.size
+
+    invariant done <= all.size and rows.records_left() == all[done..]
+    invariant every row in all[..done] { is_read_from(landings.by_id, row) }
+    invariant landings.notes == notes_in(all[..done])
+
+    prove done < all.size and rows.record() == all[done] and rows.records_left() == all[done + 1..]
     id = rows.name("landing")
     if landings.by_id.has(id) { fail rows.bad_cell("landing", "is listed twice") }
     landings.by_id[id] = Landing {
@@ -42,6 +85,8 @@ fn is_digits(text: Str) -> Bool {
 
 // Reads a row's boarding column, or returns none if it's blank.
 pub fn read_boarding(row: Sheet) -> Boarding? {
+  claim if succeeds { result == written_boarding(row.record()) }
+
   match row.cell("boarding").lower_ascii()[..] {
     "" => none
     "both" => unrestricted
