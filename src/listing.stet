@@ -5,7 +5,9 @@ import zone { Zone }
 import ./clock { DayStart, WrittenTime }
 import ./landings { Landing }
 import ./sailings { Boarding, Call, Day, Minute, Offset, Pattern, Sailing }
-import ./sheet { Note, Problem, Sheet, Source }
+import ./sheet { Note, Problem, Record, Sheet, Source }
+
+part listing_spec
 
 pub data Listing {
   sailings: List<Sailing>,  // sorted, so that the order of the list's sailings makes no difference
@@ -27,6 +29,12 @@ data Row {
   boarding: Boarding,
 }
 
+data Rows {
+  by_sailing: Map<SailingKey, List<Row>>,
+  notes: List<Note>,
+  in_file: ProofOnly<List<KeyedRow>>,
+}
+
 // A problem that only shows once a sailing's rows are together.
 data BadCall { line: Int, message: Text }
 
@@ -36,21 +44,9 @@ pub fn read(
   local_zone: Zone,
   day_start: DayStart,
 ) -> Listing {
-  // As for landings, a misspelled boarding column mustn't be taken for notes.
-  var rows = sheet.open(
-    source,
-    required: ["date", "route", "sailing", "landing", "departure", "boarding"],
-    optional: ["arrival", "call"],
-  )
-  var by_sailing = Map<SailingKey, List<Row>>()
-  var listing = Listing { sailings: [], notes: [], read_as_after_midnight: 0 }
-  while rows.next() {
-    key = read_key(rows)
-    row = read_row(rows, known)
-    listing.notes += rows.notes("{key.describe()} at {row.landing}")
-    by_sailing.get_or_insert(key, []).push(row)
-  }
-
+  Rows { by_sailing: found, notes, .. } = read_rows(source, known)
+  var by_sailing = found
+  var listing = Listing { sailings: [], notes, read_as_after_midnight: 0 }
   if by_sailing.is_empty() {
     fail Problem { file: source.name, line: none, message: "it lists no sailings" }
   }
@@ -78,6 +74,51 @@ pub fn read(
   listing
 }
 
+fn read_rows(source: Source, known: Map<Text, Landing>) -> Rows {
+  claim if succeeds { are_read_from(result.in_file, records(source), known) }
+  claim if succeeds { is_grouped(result.by_sailing, result.in_file) }
+  claim if succeeds { result.notes == notes_in(records(source)) }
+
+  // As for landings, a misspelled boarding column mustn't be taken for notes.
+  var rows = sheet.open(
+    source,
+    required: ["date", "route", "sailing", "landing", "departure", "boarding"],
+    optional: ["arrival", "call"],
+  )
+  var by_sailing = Map<SailingKey, List<Row>>(), notes = List<Note>(), done = 0
+  spec all = records(source)
+  spec var in_file = List<KeyedRow>()
+  prove rows.records_left() == all
+  while rows.next() {
+    invariant 0 <= done <= all.size and rows.records_left() == all[done..]
+    invariant are_read_from(in_file, all[..done], known)
+    invariant is_grouped(by_sailing, in_file)
+    invariant notes == notes_in(all[..done])
+
+    prove done < all.size and rows.record() == all[done] and rows.records_left() == all[done + 1..]
+    key = read_key(rows)
+    row = read_row(rows, done, known)
+    prove "{time.Date.from_day_number(key.day)}" == all[done].cell("date") by {
+      if time.Date.parse(all[done].cell("date")) is some(date) { time.epoch_day_round_trip(date) }
+    }
+
+    place = "{key.describe()} at {row.landing}"
+    prove place == place_of(all[done])
+    notes += rows.notes(place)
+    prove every other: SailingKey {
+      rows_with(other, in_file + [KeyedRow { key, row }])
+        == rows_with(other, in_file) + if other == key { [row] } else { [] }
+    }
+
+    prove if not by_sailing.has(key) { rows_with(key, in_file).is_empty() }
+    spec in_file = in_file + [KeyedRow { key, row }]
+    by_sailing.get_or_insert(key, []).push(row)
+    done += 1
+  }
+
+  Rows { by_sailing, notes, in_file: proof_only(in_file) }
+}
+
 const split_at_midnight: Str = "this seems to continue the evening before's sailing: give it that date, or if it's a separate one, write its time as 24:00 or later"
 
 // A list that changes the date at midnight cuts a sailing in two, and the second part would be
@@ -89,12 +130,17 @@ fn ends_the_evening_before(by_sailing: Map<SailingKey, List<Row>>, key: SailingK
 }
 
 fn read_key(row: Sheet) -> SailingKey {
+  claim if succeeds { is_key_of(result, row.record()) }
+
   date = time.Date.parse(row.cell("date"))
     else fail row.bad_cell("date", "isn't a date such as 2027-07-17")
   SailingKey { day: date.day_number(), route: row.name("route"), label: row.name("sailing") }
 }
 
-fn read_row(row: Sheet, known: Map<Text, Landing>) -> Row {
+// `index` counts the rows above this one.
+fn read_row(row: Sheet, index: Int, known: Map<Text, Landing>) -> Row {
+  claim if succeeds { is_row_of(result, row.record(), index, known) }
+
   id = row.name("landing")
   landing = known.get(id) else fail row.bad_cell("landing", "isn't in the list of landings")
   boarding = landings.boarding_at(landing.boarding, landings.read_boarding(row))
@@ -107,7 +153,7 @@ fn read_row(row: Sheet, known: Map<Text, Landing>) -> Row {
   departure = read_time(row, "departure") else arrival else fail row.problem("the row has no time")
   Row {
     line: row.line(),
-    position: read_position(row),
+    position: read_position(row, index),
     landing: id,
     arrival: arrival else departure,
     departure,
@@ -116,8 +162,8 @@ fn read_row(row: Sheet, known: Map<Text, Landing>) -> Row {
 }
 
 // A sailing calls in the order of its rows, unless there's a column that numbers them.
-fn read_position(row: Sheet) -> Int {
-  if not row.has_column("call") { return row.line() }
+fn read_position(row: Sheet, index: Int) -> Int {
+  if not row.has_column("call") { return index }
   row.cell("call").to_int() else fail row.bad_cell("call", "isn't a whole number")
 }
 
@@ -127,41 +173,6 @@ fn read_time(row: Sheet, column: Str) -> WrittenTime? {
   written =
     clock.parse(text) else fail row.bad_cell(column, "isn't a whole minute from 00:00 to 47:59")
   written
-}
-
-// Whether a sailing has its key's day and route, and a call for each row with that row's landing
-// and restriction.
-spec fn has_calls(sailing: Sailing, key: SailingKey, rows: [Row]) -> Bool {
-  calls = sailing.pattern.calls
-  sailing.day == key.day
-    and sailing.pattern.route == key.route
-    and calls.size == rows.size
-    and every at in 0..rows.size {
-      calls[at].landing == rows[at].landing and calls[at].boarding == rows[at].boarding
-    }
-}
-
-// Whether a sailing's times are its rows'. It leaves on the next day if it's listed before the day
-// starts, and each of its other times follows from the one beside it.
-spec fn has_times(sailing: Sailing, rows: [Row], local_zone: Zone, day_start: DayStart) -> Bool {
-  Sailing { day, start, pattern } = sailing
-  calls = pattern.calls
-  calls.size == rows.size >= 1
-    and calls[0].departure == 0
-    and rows[0].departure.is_at(local_zone, day, start, rows[0].departure.minute < day_start)
-    and rows[0].arrival.is_beside(local_zone, day, start + calls[0].arrival, start)
-    and every at in 1..rows.size {
-      arrival = start + calls[at].arrival
-      rows[at].arrival.is_beside(local_zone, day, arrival, start + calls[at - 1].departure)
-        and rows[at].departure.is_beside(local_zone, day, start + calls[at].departure, arrival)
-    }
-}
-
-spec fn runs_forward(calls: [Call]) -> Bool {
-  every at in 0..calls.size {
-    calls[at].arrival <= calls[at].departure
-      and (at == 0 or calls[at - 1].departure <= calls[at].arrival)
-  }
 }
 
 fn assemble(key: SailingKey, rows: [Row], local_zone: Zone, day_start: DayStart) -> Sailing {

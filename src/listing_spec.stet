@@ -1,0 +1,102 @@
+// What a list of sailings means, for the claims about reading one.
+part of listing
+
+// The rows of a list. Any column but these holds notes.
+pub spec fn records(source: Source) -> [Record] {
+  sheet.records(source, [
+    "date", "route", "sailing", "landing", "departure", "boarding", "arrival", "call",
+  ])
+}
+
+spec fn notes_in(records: [Record]) -> [Note] {
+  records.flat_map(record => record.notes(place_of(record)))
+}
+
+spec fn place_of(record: Record) -> Text {
+  "{record.cell("date")} {record.cell("route")} {record.cell("sailing")} at {record.cell("landing")}"
+}
+
+data KeyedRow { key: SailingKey, row: Row }
+
+// Whether there's one row for each record, which says what its cells do.
+spec fn are_read_from(rows: [KeyedRow], records: [Record], known: Map<Text, Landing>) -> Bool {
+  rows.size == records.size and every at in 0..rows.size {
+    is_key_of(rows[at].key, records[at]) and is_row_of(rows[at].row, records[at], at, known)
+  }
+}
+
+spec fn is_key_of(key: SailingKey, record: Record) -> Bool {
+  time.Date.parse(record.cell("date")) is some(date)
+    and key.day == date.day_number()
+    and key.route == record.cell("route")
+    and key.label == record.cell("sailing")
+}
+
+spec fn is_row_of(row: Row, record: Record, index: Int, known: Map<Text, Landing>) -> Bool {
+  row.landing == record.cell("landing")
+    and known.get(row.landing) is some(landing)
+    and row.boarding == (landings.written_boarding(record) else landing.boarding)
+    and is_allowed(row.boarding, landing)
+    and clock.parse(cell_or(record, "arrival", "departure")) == row.arrival
+    and clock.parse(cell_or(record, "departure", "arrival")) == row.departure
+    and if record.has_column("call") {
+      record.cell("call").to_int() == row.position
+    } else {
+      row.position == index
+    }
+}
+
+spec fn cell_or(record: Record, column: Str, if_blank: Str) -> Str {
+  if record.cell(column) == "" { record.cell(if_blank) } else { record.cell(column) }
+}
+
+// Whether passengers may do no more at a call than its landing allows.
+spec fn is_allowed(boarding: Boarding, landing: Landing) -> Bool {
+  (landing.boarding.picks_up or not boarding.picks_up)
+    and (landing.boarding.drops_off or not boarding.drops_off)
+}
+
+spec fn rows_with(key: SailingKey, rows: [KeyedRow]) -> [Row] {
+  rows.filter(keyed => keyed.key == key).map(keyed => keyed.row)
+}
+
+spec fn is_grouped(by_sailing: Map<SailingKey, List<Row>>, rows: [KeyedRow]) -> Bool {
+  (every keyed in rows { by_sailing.has(keyed.key) })
+    and (every key, group in by_sailing { group == rows_with(key, rows) })
+    and by_sailing.values().sum(group => group.size) == rows.size
+}
+
+// Whether a sailing has its key's day and route, and a call for each row with that row's landing
+// and restriction.
+spec fn has_calls(sailing: Sailing, key: SailingKey, rows: [Row]) -> Bool {
+  calls = sailing.pattern.calls
+  sailing.day == key.day
+    and sailing.pattern.route == key.route
+    and calls.size == rows.size
+    and every at in 0..rows.size {
+      calls[at].landing == rows[at].landing and calls[at].boarding == rows[at].boarding
+    }
+}
+
+// Whether a sailing's times are its rows'. It leaves on the next day if it's listed before the day
+// starts, and each of its other times follows from the one beside it.
+spec fn has_times(sailing: Sailing, rows: [Row], local_zone: Zone, day_start: DayStart) -> Bool {
+  Sailing { day, start, pattern } = sailing
+  calls = pattern.calls
+  calls.size == rows.size >= 1
+    and calls[0].departure == 0
+    and rows[0].departure.is_at(local_zone, day, start, rows[0].departure.minute < day_start)
+    and rows[0].arrival.is_beside(local_zone, day, start + calls[0].arrival, start)
+    and every at in 1..rows.size {
+      arrival = start + calls[at].arrival
+      rows[at].arrival.is_beside(local_zone, day, arrival, start + calls[at - 1].departure)
+        and rows[at].departure.is_beside(local_zone, day, start + calls[at].departure, arrival)
+    }
+}
+
+spec fn runs_forward(calls: [Call]) -> Bool {
+  every at in 0..calls.size {
+    calls[at].arrival <= calls[at].departure
+      and (at == 0 or calls[at - 1].departure <= calls[at].arrival)
+  }
+}
