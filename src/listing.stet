@@ -13,6 +13,9 @@ pub data Listing {
   sailings: List<Sailing>,  // sorted, so that the order of the list's sailings makes no difference
   notes: List<Note>,
   read_as_after_midnight: Int,  // sailings that were listed as leaving before the day starts
+  // For the claims: the rows in the file's order, and which of them each sailing was made from.
+  rows: ProofOnly<List<KeyedRow>>,
+  origins: ProofOnly<List<Origin>>,
 }
 
 // The rows that agree in all three are one sailing.
@@ -44,23 +47,52 @@ pub fn read(
   local_zone: Zone,
   day_start: DayStart,
 ) -> Listing {
-  Rows { by_sailing: found, notes, .. } = read_rows(source, known)
-  var by_sailing = found
-  var listing = Listing { sailings: [], notes, read_as_after_midnight: 0 }
-  if by_sailing.is_empty() {
+  // Each row of the file becomes exactly one call of exactly one sailing, and there are no others.
+  claim if succeeds {
+    are_read_from(result.rows, records(source), known)
+      and are_made_from(result.origins, result.rows, local_zone, day_start)
+      and is_permutation(result.sailings, result.origins.map(origin => origin.sailing))
+  }
+
+  // No call is lost or made up.
+  claim if succeeds { count_calls(result.sailings) == records(source).size }
+
+  // Nobody is told to board or get off where the landing doesn't allow it.
+  claim if succeeds {
+    every sailing in result.sailings { obeys_landings(sailing, known) }
+  }
+
+  claim if succeeds { result.notes == notes_in(records(source)) }
+
+  var rows = read_rows(source, known)
+  if rows.by_sailing.is_empty() {
     fail Problem { file: source.name, line: none, message: "it lists no sailings" }
   }
 
-  for _, edit calls in by_sailing { calls.sort_by(call => call.position) }
-  for key, calls in by_sailing {
+  sort_calls(edit rows.by_sailing)
+  var sailings = List<Sailing>(), read_as_after_midnight = 0
+  spec groups = rows.by_sailing.entry_list()
+  spec var origins = List<Origin>()
+  for key, calls in rows.by_sailing {
+    invariant sailings.size == origins.size
+      and origins.size <= groups.size
+      and _rest.entry_list() == groups[origins.size..]
+    invariant every at in 0..origins.size {
+      origins[at].key == groups[at].key
+        and origins[at].rows == groups[at].value
+        and origins[at].sailing == sailings[at]
+        and is_assembled(origins[at], local_zone, day_start)
+    }
+
     sailing = assemble(key, calls, local_zone, day_start) catch bad {
       fail Problem { file: source.name, line: bad.line, message: "{key.describe()}: {bad.message}" }
     }
 
-    listing.sailings.push(sailing)
+    spec origins = origins + [Origin { key, rows: calls, sailing }]
+    sailings.push(sailing)
     if calls[0].departure.minute < day_start {
-      listing.read_as_after_midnight += 1
-      if ends_the_evening_before(by_sailing, key) {
+      read_as_after_midnight += 1
+      if ends_the_evening_before(rows.by_sailing, key) {
         fail Problem {
           file: source.name,
           line: calls[0].line,
@@ -70,8 +102,42 @@ pub fn read(
     }
   }
 
-  listing.sailings.sort()
-  listing
+  prove origins.size == groups.size
+  prove sailings == origins.map(origin => origin.sailing)
+  prove every keyed in rows.in_file { rows.by_sailing.has(keyed.key) }
+  prove every keyed in rows.in_file { origins.any(origin => origin.key == keyed.key) } by {
+    if groups.find_where(group => group.key == keyed.key) is some(at) {
+      prove origins[at].key == keyed.key
+    }
+  }
+
+  prove are_made_from(origins, rows.in_file, local_zone, day_start)
+  prove count_calls(sailings) == groups.sum(group => group.value.size)
+  prove every origin in origins { obeys_landings(origin.sailing, known) } by {
+    rows_are_allowed(origin, rows.in_file, records(source), known)
+  }
+
+  prove every sailing in sailings { obeys_landings(sailing, known) }
+  sailings.sort()
+  Listing {
+    sailings,
+    notes: rows.notes,
+    read_as_after_midnight,
+    rows: rows.in_file,
+    origins: proof_only(origins),
+  }
+}
+
+fn sort_calls(edit by_sailing: Map<SailingKey, List<Row>>) {
+  claim by_sailing.keys() == (old by_sailing).keys()
+  claim by_sailing.values().sum(calls => calls.size)
+    == (old by_sailing).values().sum(calls => calls.size)
+  claim every at, group in by_sailing.entry_list() {
+    was = (old by_sailing).entry_list()[at]
+    group.key == was.key and is_permutation(group.value, was.value) and is_in_order(group.value)
+  }
+
+  for _, edit calls in by_sailing { calls.sort_by(call => call.position) }
 }
 
 fn read_rows(source: Source, known: Map<Text, Landing>) -> Rows {
@@ -177,6 +243,10 @@ fn read_time(row: Sheet, column: Str) -> WrittenTime? {
 
 fn assemble(key: SailingKey, rows: [Row], local_zone: Zone, day_start: DayStart) -> Sailing {
   claim if succeeds { has_calls(result, key, rows) }
+  claim if succeeds {
+    every at in 1..rows.size { rows[at - 1].position != rows[at].position }
+  }
+
   claim if succeeds and clock.is_in_proved_years(key.day) {
     has_times(result, rows, local_zone, day_start)
   }

@@ -16,7 +16,7 @@ spec fn place_of(record: Record) -> Text {
   "{record.cell("date")} {record.cell("route")} {record.cell("sailing")} at {record.cell("landing")}"
 }
 
-data KeyedRow { key: SailingKey, row: Row }
+pub data KeyedRow { key: SailingKey, row: Row }
 
 // Whether there's one row for each record, which says what its cells do.
 spec fn are_read_from(rows: [KeyedRow], records: [Record], known: Map<Text, Landing>) -> Bool {
@@ -64,6 +64,59 @@ spec fn is_grouped(by_sailing: Map<SailingKey, List<Row>>, rows: [KeyedRow]) -> 
   (every keyed in rows { by_sailing.has(keyed.key) })
     and (every key, group in by_sailing { group == rows_with(key, rows) })
     and by_sailing.values().sum(group => group.size) == rows.size
+}
+
+// A sailing, and the rows that it was made from, in the order of its calls.
+pub data Origin { key: SailingKey, rows: List<Row>, sailing: Sailing }
+
+// Whether there's one sailing for each date, route and label, made from all the rows that have
+// them.
+spec fn are_made_from(
+  origins: [Origin],
+  rows: [KeyedRow],
+  local_zone: Zone,
+  day_start: DayStart,
+) -> Bool {
+  origins.all_distinct(origin => origin.key)
+    and (every keyed in rows { origins.any(origin => origin.key == keyed.key) })
+    and every origin in origins {
+      is_permutation(origin.rows, rows_with(origin.key, rows))
+        and is_assembled(origin, local_zone, day_start)
+    }
+}
+
+spec fn is_assembled(origin: Origin, local_zone: Zone, day_start: DayStart) -> Bool {
+  Origin { key, rows, sailing } = origin
+  rows.size >= 2
+    and (every at in 1..rows.size { rows[at - 1].position < rows[at].position })
+    and has_calls(sailing, key, rows)
+    and if clock.is_in_proved_years(key.day) { has_times(sailing, rows, local_zone, day_start) }
+}
+
+spec fn is_in_order(rows: [Row]) -> Bool {
+  every at in 1..rows.size { rows[at - 1].position <= rows[at].position }
+}
+
+spec fn count_calls(sailings: [Sailing]) -> Int {
+  sailings.sum(sailing => sailing.pattern.calls.size)
+}
+
+pub spec fn obeys_landings(sailing: Sailing, known: Map<Text, Landing>) -> Bool {
+  every call in sailing.pattern.calls {
+    known.get(call.landing) is some(landing) and is_allowed(call.boarding, landing)
+  }
+}
+
+proof fn rows_are_allowed(
+  origin: Origin,
+  rows: [KeyedRow],
+  records: [Record],
+  known: Map<Text, Landing>,
+) {
+  require are_read_from(rows, records, known)
+  require is_permutation(origin.rows, rows_with(origin.key, rows))
+  require has_calls(origin.sailing, origin.key, origin.rows)
+  claim obeys_landings(origin.sailing, known)
 }
 
 // Whether a sailing has its key's day and route, and a call for each row with that row's landing
