@@ -24,18 +24,67 @@ pub fn summary(listed: Listing, schedules: [Schedule], day_start: DayStart) -> T
 
 // Gives each note once, and under it every place where it was written.
 pub fn unpublished(notes: [Note]) -> Text {
+  claim every note in notes {
+    result.contains(entry(heading(note), notes.filter(other => heading(other) == heading(note))))
+  }
+
   if notes.is_empty() { return "" }
 
   var text = "\nThe tables have no field for these notes, so the planner won't show them:\n"
-  for heading, same in notes.group_by(note => "{note.column}: {note.text}") {
-    text += "{printable(heading)}\n"
-    for note in same { text += "  {printable(note.place)}\n" }
+  groups = notes.group_by(note => heading(note)).entry_list()
+  for at, group in groups {
+    invariant every done in groups[..at] { text.contains(entry(done.key, done.value)) }
+
+    more = entry(group.key, group.value)
+    proof keeps_parts(text, more)
+    text += more
   }
 
   text
 }
 
-fn printable(text: Str) -> Text { printf.replace_control_chars(text.lines().join(" ")) }
+fn heading(note: Note) -> Text {
+  claim result == note.column + ": " + note.text
+
+  "{note.column}: {note.text}"
+}
+
+fn entry(title: Str, notes: [Note]) -> Text {
+  claim result.starts_with(printable(title) + "\n")
+  claim every note in notes { result.contains("  " + printable(note.place) + "\n") }
+
+  var text = "{printable(title)}\n"
+  for at, note in notes {
+    invariant text.starts_with(printable(title) + "\n")
+    invariant every done in notes[..at] { text.contains("  " + printable(done.place) + "\n") }
+
+    line = "  {printable(note.place)}\n"
+    proof keeps_parts(text, line)
+    text += line
+  }
+
+  text
+}
+
+proof fn keeps_parts(text: [u8], more: [u8]) {
+  claim (text + more).contains(more)
+  claim every piece: List<u8> {
+    if text.contains(piece) { (text + more).contains(piece) }
+  }
+
+  prove appears_at(text + more, more, text.size)
+}
+
+fn printable(text: Str) -> Text {
+  // An ordinary line is printed as it was written.
+  claim if not (text.has('\n')
+      or text.starts_with("\u{feff}")
+      or text.chars.remaining().any(c => c.is_unsafe_to_print())) {
+    result == text
+  }
+
+  printf.replace_control_chars(text.lines().join(" "))
+}
 
 test "a note can't break the report's lines or control the terminal" {
   report = unpublished([Note { column: "note", text: "High\r\ntide\u{1b}[2J", place: "landing A" }])
