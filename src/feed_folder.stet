@@ -9,8 +9,13 @@ pub data OtherFile { name: Text }
 
 // The new folder takes the old one's place in one step, so a planner never finds a mix of the two.
 pub fn save(folder: Path, feed: Feed) {
+  claim never uses files except [
+    files.read,
+    file_trees.save_tree_with,
+    file_trees.TreeWriter.add_file,
+  ]
   claim before file_trees.save_tree_with(replaced, _, _) {
-    check_holds_only_tables(replaced) returned _
+    replaced == folder and check_holds_only_tables(replaced) returned _
   }
 
   check_holds_only_tables(folder)
@@ -27,6 +32,15 @@ pub fn save(folder: Path, feed: Feed) {
 }
 
 fn check_holds_only_tables(folder: Path) {
+  // It passes only if the folder is missing, or each thing in it is a file with a table's name.
+  claim if succeeds {
+    io.list(folder) failed io.Error { reason: :missing, .. } or any io.list(listed) returned found {
+      listed == folder and every entry in found {
+        entry.stat.kind is :file and any kind: Table { entry.name == kind.file_name() }
+      }
+    }
+  }
+
   entries = io.list(folder) catch io.Error { reason: :missing, .. } { return }
   for entry in entries {
     is_table = entry.stat.kind is :file and Table.all.any(kind => kind.file_name() == entry.name)

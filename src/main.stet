@@ -46,9 +46,46 @@ Condense is cli.Cli {
 // The ways that a run can fail. Each holds the message for the user.
 type Failure = bad_data(Text) | bad_option(Text) | read_failed(Text) | write_failed(Text)
 
+// Only `condense` changes any file, and only by saving the tables.
+claim never uses files except [files.read, feed_folder.save]
+claim never uses feed_folder.save except [condense]
+
+// Whether `source` holds what this run read from the file at `path`.
+spec fn is_text_of(source: Source, path: Path) -> Bool {
+  any io.read_text(from, _) returned text { from == path and text == source.text }
+}
+
 fn condense(file: cli.File, options: Condense) {
-  // Nothing is saved until its text has been expanded and found to hold exactly the sailings.
-  claim before feed_folder.save(_, feed) { expands_to(feed, _) returned true }
+  // The landings and the list are read from the files that were named, with the options given.
+  claim before landings.read(source) { is_text_of(source, options.landings.path()) }
+  claim before listing.read(source, by_id, local_zone, day_start) {
+    is_text_of(source, file.path())
+      and (last landings.read returned known and identical(by_id, known.by_id))
+      and (last tzdata.load(name) returned some(loaded)
+        and name == options.timezone
+        and identical(local_zone, loaded))
+      and clock.parse_minute(options.day_starts) == day_start
+  }
+
+  // Nothing is saved until its text has been expanded and found to hold exactly that list's
+  // sailings.
+  claim before feed_folder.save(folder, feed) {
+    folder == options.out.path()
+      and last listing.read returned listed
+      and expansion.expand(feed) returns found
+      and found == listed.sailings
+  }
+
+  // A run that succeeds has saved the tables, and reported the notes of both files.
+  claim if succeeds {
+    feed_folder.save returned _
+      and last landings.read returned known
+      and last listing.read returned listed
+      and last report.unpublished(notes) returned text
+      and notes == known.notes + listed.notes
+      and io.printed() is some(out)
+      and out.ends_with(text)
+  }
 
   operator = read_operator(options)
   local_zone = tzdata.load(operator.timezone)
