@@ -1,4 +1,5 @@
 // Describes a set of days as a weekly rule with exceptions.
+import time
 import ./sailings { Day }
 
 // These weekdays, with Monday first, from the day `first` up to and including `last`.
@@ -7,7 +8,15 @@ pub data WeeklyRule { weekdays: [Bool; 7], first: Day, last: Day }
 pub data Calendar { rule: WeeklyRule, added: List<Day>, removed: List<Day> }
 
 // Monday is 0. Day 0 was a Thursday.
-fn weekday(day: Int) -> Int { (day.floor_mod(7) + 3) % 7 }
+fn weekday(day: Int) -> Int {
+  claim if Day.of(day) is some(dated) {
+    result + 1 == time.Date.from_day_number(dated).weekday()
+  } by {
+    time.date_round_trip_from_day(day)
+  }
+
+  (day.floor_mod(7) + 3) % 7
+}
 
 fn WeeklyRule.has(self, day: Day) -> Bool { @first <= day <= @last and @weekdays[weekday(day)] }
 

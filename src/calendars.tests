@@ -1,5 +1,3 @@
-import time
-
 fn day(text: Str) -> Day {
   (time.Date.parse(text) else panic("that's a date")).day_number()
 }

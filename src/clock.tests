@@ -19,10 +19,25 @@ test "the ways to write a time" {
   expect parse("01:30-03:30") == WrittenTime { minute: 90, utc_offset: -210 }
 }
 
+test "every time of both days is read as written" {
+  for hours in 0..48 {
+    for minutes in 0..60 {
+      tail = ":{minutes / 10}{minutes % 10}"
+      padded = "{hours / 10}{hours % 10}{tail}"
+      for text in ["{hours}{tail}", padded, "{padded}:00"] {
+        expect parse(text) == WrittenTime { minute: hours * 60 + minutes }
+      }
+
+      expect format_minute(hours * 60 + minutes) == padded
+    }
+  }
+}
+
 test "what isn't a time" {
   expect parse(
     each("", "8", "8:5", "8:60", "48:00", "008:00", "8:05:30", "-1:00", "8:05+1", ":05", "8.05")
   ) is none
+  expect parse("08:05-01:00+01:00") is none
 }
 
 test "a first departure before the day starts is after midnight" {
@@ -60,6 +75,22 @@ test "the night when the clocks go back is an hour longer" {
   expect in_rome("2027-10-30", "27:10") == "28:10"
   expect in_rome("2027-10-31", "00:30") fails TimeProblem.outside_day
   expect in_rome("2027-10-31", "08:00") == "08:00"
+}
+
+test "west of Greenwich, an offset is negative" {
+  new_york = tzdata.load("America/New_York") else panic("that's a zone")
+  expect service_minute(new_york, day("2027-11-06"), written("25:30")) fails TimeProblem.repeated(
+    "-04:00",
+    "-05:00",
+  )
+  expect service_minute(new_york, day("2027-11-06"), written("25:30-05:00")) == 26 * 60 + 30
+  expect clock_text(new_york, day("2027-11-06"), 26 * 60 + 30) == "25:30-05:00"
+}
+
+test "a date that a zone skipped has no sailings" {
+  samoa = tzdata.load("Pacific/Apia") else panic("that's a zone")
+  expect service_minute(samoa, day("2011-12-30"), written("32:00")) fails TimeProblem.outside_day
+  expect clock_text(samoa, day("2011-12-30"), 480) is none
 }
 
 test "the last date has no night after it" {
