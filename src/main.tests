@@ -248,3 +248,164 @@ test "whatever fails, the tables are all old or all new" with scenarios {
 test "two runs at once act as if one ran after the other" with scenarios {
   with_tool(() => check_concurrent(condensing("day.csv"), condensing("night.csv"), busy: ["busy"]))
 }
+
+// A model of the whole command. It writes a list in the ways that an operator might, and knows what
+// the list means without the program's help. There are few values, so that boats often coincide.
+type Choice = Int where 0 <= it <= 2
+
+table Pier | picks_up: Bool | drops_off: Bool {
+  open     | true           | true
+  landward | false          | true
+  seaward  | true           | false
+}
+
+const piers_text = """
+  landing,name,latitude,longitude,boarding
+  open,Open,45,12,
+  landward,Landward,45,12,drop-off
+  seaward,Seaward,45,12,pick-up
+  """
+
+// The day starts at 03:00, so these include its first minute and its last.
+table Start  | minute: Int {
+  dawn       | 3 * 60
+  evening    | 23 * 60 + 20
+  late       | 23 * 60 + 40
+  midnight   | 24 * 60
+  small_hour | 26 * 60 + 59
+}
+
+data Stop {
+  pier: Pier,
+  sails: Choice,  // in tens of minutes
+  waits: Choice,
+  bars_pick_up: Bool,
+  bars_drop_off: Bool,
+  wraps_at_midnight: Bool,
+  note: Choice,
+  remark: Choice,
+  place_in_file: Choice,
+}
+
+type MoreStops = List<Stop> where it.size <= 2
+
+// It sails on `days` more days after the first.
+data Boat { days: Choice, is_red: Bool, start: Start, first: Stop, second: Stop, more: MoreStops }
+
+type MoreBoats = List<Boat> where it.size <= 7
+
+// One row of the list, with the line that `expand` should print for it, less its sailing's number.
+data ModelRow { sailing: Text, call: Int, stop: Stop, cells: Text, expanded: Text }
+
+fn two_days_clock(minute: Int) -> Text { "{(minute / 60).zero_pad(2)}:{(minute % 60).zero_pad(2)}" }
+
+fn Stop.written(self, minute: Int) -> Text {
+  two_days_clock(if @wraps_at_midnight { minute % (24 * 60) } else { minute })
+}
+
+fn Stop.boarding_word(self) -> Str {
+  words = [["neither", "drop-off"], ["pick-up", "both"]]
+  words[Int(@pier.picks_up and not @bars_pick_up)][Int(@pier.drops_off and not @bars_drop_off)]
+}
+
+fn Boat.rows(self, date: Str, label: Str) -> List<ModelRow> {
+  route = if @is_red { "Rossa" } else { "Blu" }
+  stops: List<Stop> = [@first, @second]
+  var rows = List<ModelRow>(), departure = @start.minute
+  for call, stop in stops + @more {
+    if call > 0 { departure += 10 * stop.sails + stop.waits }
+    arrival = departure - stop.waits
+    arrival_cell = if stop.waits == 0 { "" } else { stop.written(arrival) }
+    asked = if stop.bars_pick_up or stop.bars_drop_off { stop.boarding_word() } else { "" }
+    times = "{two_days_clock(arrival)},{two_days_clock(departure)}"
+    rows.push(ModelRow {
+      sailing: "{date} {route} {label}",
+      call,
+      stop,
+      cells: "{date},{route},{label},{stop.pier.name},{arrival_cell},{stop.written(departure)},{asked}",
+      expanded: "{date},{route},{stop.pier.name},{times},{stop.boarding_word()}",
+    })
+  }
+
+  rows
+}
+
+// Boats on different routes or dates share labels, as they do in a real list.
+fn model_sailings(boats: [Boat]) -> List<List<ModelRow>> {
+  var sailings = List<List<ModelRow>>()
+  for at, boat in boats {
+    label = "{boats[..at].count(other => other.is_red == boat.is_red)}"
+    for day in 0..=boat.days { sailings.push(boat.rows("2027-01-0{4 + day}", label)) }
+  }
+
+  sailings
+}
+
+fn note_text(choice: Choice) -> Str { ["", "High tide", "Fog"][choice] }
+
+fn model_list(rows: [ModelRow], numbers_calls: Bool) -> Text {
+  var text = "note,date,route,sailing,landing,arrival,departure,boarding,remark"
+  if numbers_calls { text += ",call" }
+  for row in rows {
+    text += "\n{note_text(row.stop.note)},{row.cells},{note_text(row.stop.remark)}"
+
+    // These numbers would be out of order as text.
+    if numbers_calls { text += ",{5 * row.call}" }
+  }
+
+  text
+}
+
+// Each note's heading and one of its places, in any order.
+fn model_notes(rows: [ModelRow]) -> List<Text> {
+  var notes = List<Text>()
+  for row in rows {
+    place = "{row.sailing} at {row.stop.pier.name}"
+    if row.stop.note > 0 { notes.push("note: {note_text(row.stop.note)}  {place}") }
+    if row.stop.remark > 0 { notes.push("remark: {note_text(row.stop.remark)}  {place}") }
+  }
+
+  notes
+}
+
+fn reported_notes(printed: Str) -> List<Text> {
+  var notes = List<Text>(), heading = ""
+  for line in printed.lines() {
+    if line.starts_with("  ") { notes.push("{heading}{line}") } else { heading = line }
+  }
+
+  notes
+}
+
+// The lines of each sailing that `expand` printed, less the sailing's number.
+fn expanded_sailings(printed: Str) -> List<List<Text>> {
+  var sailings = Map<Text, List<Text>>()
+  for line in printed.lines()[1..] {
+    cells = line.split(',').list()
+    sailings.get_or_insert(cells[..3].join(","), []).push((cells[..2] + cells[3..]).join(","))
+  }
+
+  sailings.values()
+}
+
+test "any list comes back from its tables, and its notes are reported" (
+  one: Boat,
+  others: MoreBoats,
+  numbers_calls: Bool,
+) with scenarios {
+  listed = model_sailings(others + [one])
+
+  // The sailings' rows are mixed together, and are in any order if they're numbered.
+  rows = listed
+    .flat_map(calls => calls)
+    .sorted_by(row => if numbers_calls { Int(row.stop.place_in_file) } else { row.call })
+  with_tool(() => {
+    write_file("landings.csv", piers_text)
+    write_file("list.csv", model_list(rows, numbers_calls))
+    condensed = run_command(condensing("list.csv"))
+    expect condensed.exit_code == 0 and condensed.stderr == ""
+    expect reported_notes(condensed.stdout).sorted() == model_notes(rows).sorted()
+    expect expanded_sailings(run_command("expand feed").stdout).sorted()
+      == listed.map(calls => calls.map(row => row.expanded)).sorted()
+  })
+}
