@@ -245,6 +245,10 @@ test "whatever fails, the tables are all old or all new" with scenarios {
   })
 }
 
+test "whatever fails, a first run leaves all the tables or none" with scenarios {
+  with_tool(() => check_all_or_nothing(condensing("night.csv")))
+}
+
 test "two runs at once act as if one ran after the other" with scenarios {
   with_tool(() => check_concurrent(condensing("day.csv"), condensing("night.csv"), busy: ["busy"]))
 }
