@@ -35,9 +35,10 @@
   more than its landing's.
 - The `boarding` column has to be there even if it's blank, so that a misspelled one is noticed.
 - Times are whole minutes from 00:00 to 47:59. Within a sailing, a time under 24:00 that's more
-  than twelve hours before the one beside it is after midnight.
-- A sailing that's listed before the day starts is refused if the same route and label ended between
-  noon and midnight on the date before, since that looks like one sailing whose date changed.
+  than twelve hours before the one beside it, by the clock, is after midnight.
+- A sailing that's listed before the day starts is refused if the same route and label reached or
+  left its last landing between noon and midnight on the date before, since that looks like one
+  sailing whose date changed.
 - GTFS counts elapsed time from twelve hours before noon, so around a change of the clocks its times
   differ from the listed ones by an hour. `expand` gives the listed ones. A time that the clocks
   skip is refused, and so is one that GTFS would have to write as negative.

@@ -192,7 +192,8 @@ const split_at_midnight: Str = "this seems to continue the evening before's sail
 fn ends_the_evening_before(by_sailing: Map<SailingKey, List<Row>>, key: SailingKey) -> Bool {
   day = Day.of(key.day - 1) else return false
   rows = by_sailing.get(SailingKey { ..key, day }) else return false
-  rows.last() is some(row) and 12 * 60 <= row.departure.minute < 24 * 60
+  row = rows.last() else return false
+  [row.arrival, row.departure].any(written => 12 * 60 <= written.minute < 24 * 60)
 }
 
 fn read_key(row: Sheet) -> SailingKey {

@@ -71,6 +71,17 @@ test "a sailing whose date changes at midnight isn't taken for two" {
   expect read_text(text.replace("23:", "00:")).sailings.size == 2
 }
 
+test "nor is one whose date changes while the boat waits at a landing" {
+  expect outcome("""
+    {header}
+    2027-01-04,Blu,N,A,,23:40,
+    2027-01-04,Blu,N,B,23:58,{each("00:02", "24:02")},
+    2027-01-05,Blu,N,A,,00:15,
+    2027-01-05,Blu,N,B,,00:30,
+    """)
+    == "in:4: 2027-01-05 Blu N: {split_at_midnight}"
+}
+
 test "the first departure decides which end of the day a boat is at" {
   expect one_sailing(["A,02:58,03:00,", "B,,03:10,"])
     == "2027-01-04 03:00: A -2/0 both, B 10/10 both"
