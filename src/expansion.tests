@@ -48,6 +48,13 @@ test "what can't be expanded exactly is refused" {
     == "stop_times.txt:3: pickup_type \"3\" isn't 0 or 1"
   expect problem_after(:calendar, "20270104", "20270230")
     == "calendar.txt:2: start_date \"20270230\" isn't a date such as 20270717"
+  expect problem_after(:calendar_dates, "20270115,1", "20270115,3")
+    == "calendar_dates.txt:2: exception_type \"3\" isn't 1 or 2"
+  expect problem_after(:stop_times, "MUR,2", "MUR,x")
+    == "stop_times.txt:3: stop_sequence \"x\" isn't a whole number"
+  text = each("08:30", "08:60:00", "08:29:60", "8:3:00")
+  expect problem_after(:stop_times, "08:30:00", text)
+    == "stop_times.txt:3: arrival_time \"{text}\" isn't a time such as 08:05:00"
 }
 
 test "tables that don't agree are refused" {
@@ -59,6 +66,10 @@ test "tables that don't agree are refused" {
   expect problem_after(:trips, "P1-2", "P1-1") == "trips.txt:3: trip_id \"P1-1\" is listed twice"
   expect problem_after(:frequencies, "P1-1", "X")
     == "frequencies.txt:2: trip_id \"X\" isn't in trips.txt"
+  expect problem_after(:stop_times, "P1-1", "X")
+    == "stop_times.txt:2: trip_id \"X\" isn't in trips.txt"
+  expect problem_after(:calendar, "\nS1,", "\nS1,0,0,0,0,0,0,1,20270104,20270126\nS1,")
+    == "calendar.txt:3: service_id \"S1\" is listed twice"
   expect problem_after(:stop_times, "P1-2,25", "P1-1,25")
     == "stop_times.txt: trip P1-2 has fewer than two stops"
 }
