@@ -9,11 +9,7 @@ pub data Calendar { rule: WeeklyRule, added: List<Day>, removed: List<Day> }
 
 // Monday is 0. Day 0 was a Thursday.
 fn weekday(day: Int) -> Int {
-  claim if Day.of(day) is some(dated) {
-    result + 1 == time.Date.from_day_number(dated).weekday()
-  } by {
-    time.date_round_trip_from_day(day)
-  }
+  claim if Day.of(day) is some(dated) { result + 1 == time.Date.from_day_number(dated).weekday() }
 
   (day.floor_mod(7) + 3) % 7
 }

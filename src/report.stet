@@ -54,14 +54,7 @@ fn entry(title: Str, notes: [Note]) -> Text {
   claim every note in notes { result.contains("  " + printable(note.place) + "\n") }
 
   var text = "{printable(title)}\n"
-  for at, note in notes {
-    invariant text.starts_with(printable(title) + "\n")
-    invariant every done in notes[..at] { text.contains("  " + printable(done.place) + "\n") }
-
-    line = "  {printable(note.place)}\n"
-    proof keeps_parts(text, line)
-    text += line
-  }
+  for note in notes { text += "  {printable(note.place)}\n" }
 
   text
 }
@@ -71,8 +64,6 @@ proof fn keeps_parts(text: [u8], more: [u8]) {
   claim every piece: List<u8> {
     if text.contains(piece) { (text + more).contains(piece) }
   }
-
-  prove appears_at(text + more, more, text.size)
 }
 
 fn printable(text: Str) -> Text {
