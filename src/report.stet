@@ -67,6 +67,9 @@ proof fn keeps_parts(text: [u8], more: [u8]) {
 }
 
 fn printable(text: Str) -> Text {
+  // It can't start another line of the report, or an escape sequence.
+  claim every byte in result.bytes { byte >= ' ' }
+
   // An ordinary line is printed as it was written.
   claim if not (text.has('\n')
       or text.starts_with("\u{feff}")
