@@ -42,24 +42,47 @@ Europe/Rome unless you set `--timezone`. In the hour that repeats when the clock
 one you mean, as `02:30+02:00` or `02:30+01:00`.
 
 ## How sure it is
+The proofs rely on what Stet's libraries claim about CSV, dates and time zones.
+
+**Proved,** of any two files that are accepted, starting from their cells:
+- Each row of the list becomes exactly one call of exactly one sailing, and there are no other calls
+  or sailings. A sailing has its rows' date and route, and calls at their landings in the order of
+  the rows, or of the `call` column.
+- Each arrival and departure is at a minute when the local clocks read what its row says, also on
+  the nights when they change. A boat that's listed before the day starts leaves at the end of that
+  service day, and its other times fall on the right side of midnight. This covers the dates from
+  0001-01-01 to 9998-12-30. Turning `08:05` into a number of minutes is only tested.
+- Each landing has the restriction in its row. Each call has its own row's, or its landing's if
+  that's blank, and never allows more than the landing does.
+
 **Proved,** for the patterns, intervals and calendars, before they're written as text:
 - At every minute of every day, a pattern has exactly as many boats as were listed with its route,
   landings, running times and boarding restrictions, and every sailing has a pattern. So no interval
   invents a boat, and different restrictions never share a pattern.
-- A calendar runs on exactly the days that it was derived from. Which weekday a date falls on is
-  only tested.
-
-**Proved** of single steps in reading the list:
-- The rule that combines a row's restriction with its landing's never allows a pick-up at a
-  drop-off landing, and a sailing is built with the day, landings and restrictions of its rows.
-- A first departure before the day's start moves to the end of that day, and another time is put on
-  the right side of midnight if it's less than twelve hours from the one beside it.
+- A calendar runs on exactly the days that it was derived from, and its weekdays are the dates' own.
 
 **Checked on every run:** before the tables are saved, separate code expands their text and compares
-it with the sailings that were read. If they differ, nothing is saved.
+it with the sailings that were read. If they differ, nothing is saved. It's proved that no save gets
+past this check, and that it's made against the list in the file that you named, read with your
+landings, `--timezone` and `--day-starts`. The code that writes the text and the code that expands
+it are only tested, and so are the agency and the landings' names and places, which it doesn't
+compare.
 
-**Only tested:** reading the CSV files and joining those steps, summer time, that every note is
-reported, that no interval is missed, that calendars have the fewest exceptions, that other files
-are never replaced, and that a kill or a power cut leaves all the old tables or all the new ones.
+**Proved** of the command:
+- A run of `condense` that succeeds has saved the tables, and printed every note in either file with
+  each place where it was written. Ordinary text is printed unchanged. Just how a note with line
+  breaks or control characters is shown is only tested.
+- Saving `--out` is the only way that it changes a file, and it first finds that folder missing or
+  holding only files with the tables' names. Another program could still add a file after that look.
+
+**Only tested:**
+- That a valid list is accepted, and that a mistake is reported on the right line. A test condenses
+  and expands generated lists, and compares their sailings and notes with a model's.
+- Choosing between commas and semicolons, and noticing a sailing whose date changes at midnight.
+- That no interval is missed, that calendars have the fewest exceptions, the report's counts, and
+  what `expand` prints.
+- That `--out` is refused if it's a link or holds an input, and that a kill or a power cut leaves
+  all the old tables or all the new ones.
+
 test/whole_year.py also expands a year of 265,000 sailings (2.1 million rows) with its own code.
-Condensing those takes about 4 seconds and 500 MB. No real planner has been tried on the tables.
+Condensing those takes 2 to 4 seconds and 500 MB. No real planner has been tried on the tables.
