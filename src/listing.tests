@@ -82,6 +82,21 @@ test "nor is one whose date changes while the boat waits at a landing" {
     == "in:4: 2027-01-05 Blu N: {split_at_midnight}"
 }
 
+test "nor is a nightly boat whose numbered calls change their date" {
+  text = """
+    date,route,sailing,landing,departure,boarding,call
+    2027-01-04,Blu,N,A,23:40,,1
+    2027-01-04,Blu,N,B,23:55,,2
+    2027-01-05,Blu,N,A,00:10,,3
+    2027-01-05,Blu,N,C,00:25,,4
+    2027-01-05,Blu,N,A,23:40,,1
+    2027-01-05,Blu,N,B,23:55,,2
+    2027-01-06,Blu,N,A,00:10,,3
+    2027-01-06,Blu,N,C,00:25,,4
+    """
+  expect outcome(text, each(180, 0)).starts_with("in:8: 2027-01-06 Blu N: ")
+}
+
 test "the first departure decides which end of the day a boat is at" {
   expect one_sailing(["A,02:58,03:00,", "B,,03:10,"])
     == "2027-01-04 03:00: A -2/0 both, B 10/10 both"
