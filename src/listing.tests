@@ -1,4 +1,5 @@
 import tzdata
+import ./samples
 
 const header = "date,route,sailing,landing,arrival,departure,boarding"
 
@@ -95,6 +96,52 @@ test "nor is a nightly boat whose numbered calls change their date" {
     2027-01-06,Blu,N,C,00:25,,4
     """
   expect outcome(text, each(180, 0)).starts_with("in:8: 2027-01-06 Blu N: ")
+}
+
+type Evening = Int where 22 * 60 <= it < 24 * 60
+type Leg = Int where 0 <= it <= 150
+type MoreLegs = List<Leg> where it.size <= 4
+type FewDays = Int where 0 <= it <= 3
+type EarlyStart = Int where 0 <= it <= 5 * 60
+
+// It sails on one night and `more_nights` after it, and numbers its calls in steps of `step + 1`.
+data NightBoat { start: Evening, leg: Leg, more: MoreLegs, more_nights: FewDays, step: FewDays }
+
+// Minutes from 00:00 on the service day.
+fn NightBoat.times(self) -> List<Int> {
+  var times: List<Int> = [@start, @start + @leg]
+  for leg in @more { times.push(times[times.size - 1] + leg) }
+  times
+}
+
+fn NightBoat.list(self, changes_date: Bool) -> Text {
+  var text = "{header},call"
+  for night in 0..=@more_nights {
+    for at, minute in @times() {
+      day = 4 + night + if changes_date { minute / (24 * 60) } else { 0 }
+      on_clock = clock.format_minute(minute % (24 * 60))
+      text += "\n2027-01-0{day},Blu,N,A,,{on_clock},,{(at + 1) * (@step + 1)}"
+    }
+  }
+
+  text
+}
+
+test "a night boat with numbered calls is read whole or refused, whenever the day starts" (
+  boat: NightBoat,
+  day_start: EarlyStart,
+) {
+  times = boat.times()
+  sailings = read_text(boat.list(changes_date: false), day_start).sailings
+  expect sailings.size == boat.more_nights + 1
+  for night, sailing in sailings {
+    expect sailing.day == samples.monday + night
+    expect sailing.pattern.calls.map(call => sailing.start + call.departure) == times
+  }
+
+  if times.any(minute => minute >= 24 * 60) {
+    expect read_text(boat.list(changes_date: true), day_start) fails Problem { .. }
+  }
 }
 
 test "the first departure decides which end of the day a boat is at" {
