@@ -39,6 +39,8 @@
 - A sailing that's listed before the day starts is refused if the same route and label reached or
   left its last landing between noon and midnight on the date before, since that looks like one
   sailing whose date changed.
+- With a `call` column, and for the same reason, any sailing is refused if it leaves less than twelve
+  hours after a lower-numbered call of the same route and label on the date before.
 - GTFS counts elapsed time from twelve hours before noon, so around a change of the clocks its times
   differ from the listed ones by an hour. `expand` gives the listed ones. A time that the clocks
   skip is refused, and so is one that GTFS would have to write as negative.

@@ -35,6 +35,7 @@ data Row {
 data Rows {
   by_sailing: Map<SailingKey, List<Row>>,
   notes: List<Note>,
+  has_call_numbers: Bool,
   in_file: ProofOnly<List<KeyedRow>>,
 }
 
@@ -98,6 +99,14 @@ pub fn read(
           line: calls[0].line,
           message: "{key.describe()}: {split_at_midnight}",
         }
+      }
+    }
+
+    if rows.has_call_numbers and carries_on_numbering(rows.by_sailing, key, calls[0], day_start) {
+      fail Problem {
+        file: source.name,
+        line: calls[0].line,
+        message: "{key.describe()}: {numbers_carry_on}",
       }
     }
   }
@@ -182,7 +191,12 @@ fn read_rows(source: Source, known: Map<Text, Landing>) -> Rows {
     done += 1
   }
 
-  Rows { by_sailing, notes, in_file: proof_only(in_file) }
+  Rows {
+    by_sailing,
+    notes,
+    has_call_numbers: rows.has_column("call"),
+    in_file: proof_only(in_file),
+  }
 }
 
 const split_at_midnight: Str = "this seems to continue the evening before's sailing: give it that date, or if it's a separate one, write its time as 24:00 or later"
@@ -194,6 +208,24 @@ fn ends_the_evening_before(by_sailing: Map<SailingKey, List<Row>>, key: SailingK
   rows = by_sailing.get(SailingKey { ..key, day }) else return false
   row = rows.last() else return false
   [row.arrival, row.departure].any(written => 12 * 60 <= written.minute < 24 * 60)
+}
+
+const numbers_carry_on: Str = "its call numbers carry on from the date before's sailing: give it that date, or if it's a separate one, give it another label"
+
+// Call numbers show such a cut whenever the day starts. Any of the date before's calls may be the
+// one before the cut, since on a nightly boat that date has the previous night's end as well.
+fn carries_on_numbering(
+  by_sailing: Map<SailingKey, List<Row>>,
+  key: SailingKey,
+  first: Row,
+  day_start: DayStart,
+) -> Bool {
+  day = Day.of(key.day - 1) else return false
+  rows = by_sailing.get(SailingKey { ..key, day }) else return false
+  rows.any(row => {
+    minutes_apart = 24 * 60 + first.departure.minute - row.departure.as_first(day_start).minute
+    row.position < first.position and 0 <= minutes_apart < 12 * 60
+  })
 }
 
 fn read_key(row: Sheet) -> SailingKey {

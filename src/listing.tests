@@ -95,7 +95,22 @@ test "nor is a nightly boat whose numbered calls change their date" {
     2027-01-06,Blu,N,A,00:10,,3
     2027-01-06,Blu,N,C,00:25,,4
     """
-  expect outcome(text, each(180, 0)).starts_with("in:8: 2027-01-06 Blu N: ")
+  expect outcome(text, each(180, 0)) == "in:8: 2027-01-06 Blu N: {numbers_carry_on}"
+}
+
+test "a sailing is a separate one if its numbers start again, or it leaves twelve hours later" {
+  text = """
+    date,route,sailing,landing,departure,boarding,call
+    2027-01-04,Blu,N,A,23:40,,1
+    2027-01-04,Blu,N,B,02:55,,2
+    2027-01-05,Blu,N,A,14:54,,3
+    2027-01-05,Blu,N,C,15:10,,4
+    """
+  expect outcome(text) == "in:4: 2027-01-05 Blu N: {numbers_carry_on}"
+  expect read_text(text.replace("14:54", "14:55")).sailings.size == 2
+  expect read_text(text.replace(",,3", ",,2")).sailings.size == 2
+  expect read_text(text.replace("05,Blu,N", "05,Blu,M")).sailings.size == 2
+  expect read_text(text.replace("call", "note")).sailings.size == 2
 }
 
 type Evening = Int where 22 * 60 <= it < 24 * 60
