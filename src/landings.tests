@@ -22,6 +22,21 @@ test "a landing has a place, a restriction and perhaps a note" {
   expect landings.notes == [Note { column: "note", text: "Steep steps", place: "landing MUR" }]
 }
 
+test "an Italian spreadsheet can have a note of several lines" {
+  text = """
+    landing;name;latitude;longitude;boarding;note
+    AIR;Aeroporto;45,50;12,33;;
+    MUR;Murano;45,45;12,35;drop-off;"Acqua alta:
+    sopra 110 cm, passerelle
+    sopra 130 cm, chiuso"
+    SMA;San Marco;45,43;12,33;;
+    """
+  landings = read(Source { name: "landings.csv", text })
+  expect landings.by_id.keys() == ["AIR", "MUR", "SMA"]
+  expect landings.notes.map(note => note.text)
+    == ["Acqua alta:\nsopra 110 cm, passerelle\nsopra 130 cm, chiuso"]
+}
+
 test "each restriction's word reads back" (boarding: Boarding) {
   expect read_rows("A,A,0,0,{boarding_word(boarding)},").by_id.values()[0].boarding == boarding
 }
