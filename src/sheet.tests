@@ -1,3 +1,5 @@
+import csv
+
 // Each row's id, size and notes, or else the first problem.
 fn outcome(text: Str) -> Text {
   source = Source { name: "in.csv", text }
@@ -37,4 +39,35 @@ test "a problem says where it is" {
   expect outcome("id,size\n\"a\nb\",1\n")
     == "in.csv:2: id \"a\nb\" has a line break or another control character"
   expect outcome("id,size\na,\"1\n").starts_with("in.csv:2: ")
+}
+
+// Pieces of text that could be taken for a cell's or a row's end.
+table Piece  | text: Str {
+  comma      | "a, b"
+  decimal    | "1,5"
+  semicolon  | "a; b"
+  bar        | "a|b"
+  tab        | "a\tb"
+  quote      | "\""
+  line_break | "a\nb"
+}
+
+fn joined(pieces: [Piece]) -> Text { pieces.map(piece => piece.text).join("") }
+
+test "whatever a sheet's notes and their heading hold, its cells are read as written" (
+  heading: List<Piece>,
+  notes: List<List<Piece>>,
+) {
+  var out = csv.Writer.for_programs(each(',', ';', '\t', '|'))
+  out.write_row([joined(heading), "id"])
+  for at, note in notes { out.write_row([joined(note), "{at}"]) }
+
+  source = Source { name: "in.csv", text: out.take_text() }
+  var sheet = open(source, ["id"])
+  for at, note in notes {
+    expect sheet.next() and sheet.name("id") == "{at}"
+    expect sheet.notes("here").map(found => found.text).join("") == joined(note)
+  }
+
+  expect not sheet.next()
 }
