@@ -33,6 +33,7 @@
 - The first mistake stops the run, and is reported with its file and line. A list with no sailings
   is one, as are a sailing with one call, times that go backwards, and a row whose `boarding` allows
   more than its landing's.
+- A file's header alone decides its separator. Tabs and bars (|) work too.
 - The `boarding` column has to be there even if it's blank, so that a misspelled one is noticed.
 - Times are whole minutes from 00:00 to 47:59. Within a sailing, a time under 24:00 that's more
   than twelve hours before the one beside it, by the clock, is after midnight.

@@ -30,21 +30,16 @@ pub fn open(source: Source, required: [Str], optional: [Str] = []) -> Sheet {
     result.records_left() == records(source, required + optional)
   }
 
-  // Where decimals have a comma, as in Italy, spreadsheets separate cells with semicolons.
-  var sheet = Sheet {
-    file: source.name,
-    reader: csv.reader(source.text, csv.guess_separator(source.text)),
-  }
+  separator = find_separator(source.text, required + optional)
+  var sheet = Sheet { file: source.name, reader: csv.reader(source.text, separator) }
 
   spec rows = sheet.rows_left()
-  prove rows == filled_rows(
-    csv.table_of(csv.without_bom(source.text, true), csv.guess_separator(source.text))
-  )
+  prove rows == filled_rows(csv.table_of(csv.without_bom(source.text, true), separator))
   if not sheet.next_filled_row() {
     fail Problem { file: source.name, line: none, message: "it's empty" }
   }
 
-  sheet.names = sheet.reader.row.map(name => unicode.trim(name).lower_ascii())
+  sheet.names = column_names(sheet.reader.row)
   spec opened = sheet
   prove rows.size > 0 and rows[0] == sheet.reader.row and rows[1..] == sheet.rows_left()
   prove sheet.names == rows[0].map(name => trimmed(name).lower_ascii())
@@ -67,6 +62,32 @@ pub fn open(source: Source, required: [Str], optional: [Str] = []) -> Sheet {
   prove sheet.other_columns == note_columns(sheet.names, required + optional)
   prove rows[1..] == sheet.rows_left()
   sheet
+}
+
+// Where decimals have a comma, as in Italy, spreadsheets separate cells with semicolons.
+const separators: List<csv.Separator> = [',', ';', '\t', '|']
+
+// Only the header decides, since the notes below it may hold anything. The separator that finds the
+// most of `columns` there wins, and then the one that finds the most cells.
+fn find_separator(text: Str, columns: [Str]) -> csv.Separator {
+  separators.max_by(separator => {
+    names = header_with(separator, text)
+    (names.count(name => columns.has(name)), names.size)
+  }) else panic("there are separators")
+}
+
+// It's empty if the header doesn't parse, as one with quotes may not with the wrong separator.
+fn header_with(separator: csv.Separator, text: Str) -> List<Text> {
+  var reader = csv.reader(text, separator)
+  while (reader.next() catch _ { false }) {
+    if reader.row.any(cell => not cell.is_blank()) { return column_names(reader.row) }
+  }
+
+  []
+}
+
+fn column_names(header: [Text]) -> List<Text> {
+  header.map(name => unicode.trim(name).lower_ascii())
 }
 
 // Moves to the next row, or returns false if there is none.

@@ -26,6 +26,11 @@ test "a spreadsheet's export is read as it comes" {
   expect outcome("\u{feff}ID; Size;;\r\n a ;1,5;;\r\n;;;\r\n\r\nb;2;;\r\n") == "a/1,5; b/2"
 }
 
+test "a header is found below blank rows, and is blamed for the right mistake" {
+  expect outcome(";;\n\n\"a, b, c\";\"id\"\n;1\n") == "1/"
+  expect outcome("\"size\";\"name\"\n") == "in.csv:1: there's no column named id"
+}
+
 test "every other column holds notes, even one with no name or a repeated one" {
   expect outcome("id,note,note,\na,tide,fog,x\nb,,,\n") == "a/ note=tide note=fog column 4=x; b/"
 }

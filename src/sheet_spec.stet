@@ -7,7 +7,7 @@ pub spec data Record { names: List<Text>, note_columns: List<Int>, cells: List<T
 
 // Each row below the header that isn't blank. Whatever isn't in one of `columns` is a note.
 pub spec fn records(source: Source, columns: [Str]) -> [Record] {
-  separator = csv.guess_separator(source.text)
+  separator = find_separator(source.text, columns)
   rows = filled_rows(csv.table_of(csv.without_bom(source.text, true), separator))
   if rows.is_empty() { return [] }
   names = rows[0].map(name => trimmed(name).lower_ascii())
