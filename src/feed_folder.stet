@@ -18,6 +18,11 @@ pub fn save(folder: Path, feed: Feed) {
     replaced == folder and check_holds_only_tables(replaced) returned _
   }
 
+  // It succeeds only if the new folder has taken its place, with as many files as there are tables.
+  claim if succeeds {
+    file_trees.save_tree_with returned _ and file_trees.TreeWriter.add_file.calls.size == feed.size
+  }
+
   check_holds_only_tables(folder)
   options = system.TreeOptions {
     max_total_bytes: Size.largest(),
