@@ -10,6 +10,17 @@
   The report counts the sailings that were read as after midnight.
 - **Is a sailing's number part of the sailing?** It's taken as only a way to tell which rows belong
   together. A repeating interval has no field for each boat's number, so numbers aren't published.
+- **Does your list ever change its date at midnight, within a sailing?** It's not meant to, and
+  without a `call` column the program can only guess. It misses a cut whose second part leaves at or
+  after `--day-starts`, so every one with `0:00`. It may also miss one on a nightly boat whose rows
+  aren't in order of time. The parts are then published as separate boats, or joined to the wrong
+  night's. And it wrongly refuses a 00:30 boat that shares its label with the day before's 13:00
+  boat, until you write 24:30. If your dates never change, the guess could go. If they do, an option
+  could say so, and join the parts.
+- **Does anything else write to `--out`?** The folder is swapped whole, so that a planner never
+  reads a mix of old and new tables. The price is an exception to rule 7: a file that another
+  program adds during the save is lost, with no message. Replacing the tables one by one would keep
+  that file, but a planner could then read a mix.
 
 ## Rules that must always hold
 1. Expanding the tables gives exactly the sailings that I listed, to the minute: none lost, none
@@ -49,5 +60,6 @@
   the eight tables, or if the folder above it is missing.
 - `expand` numbers each day's sailings from 1, writes times after midnight as 24:00 and later, and
   has no notes. To condense its list again, use the same `--day-starts` and `--timezone`.
-- `expand` needs all eight tables, and refuses what `condense` never writes, such as an interval
-  without exact times.
+- `expand` needs all eight tables, and refuses what it can't list exactly, such as an interval
+  without exact times. It doesn't validate tables that were edited: two calls with one number, or
+  times that go backwards, are printed as they are.

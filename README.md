@@ -39,7 +39,8 @@ Any column that isn't listed here, such as `note`, is reported and not published
 Half past midnight is `24:30` or `00:30`. A sailing that leaves before 03:00 is taken to be at the
 end of its date, so **if your first morning boat is earlier, set `--day-starts`**. Times are in
 Europe/Rome unless you set `--timezone`. In the hour that repeats when the clocks go back, say which
-one you mean, as `02:30+02:00` or `02:30+01:00`.
+one you mean, as `02:30+02:00` or `02:30+01:00`. The zones' rules are built into the program, so
+build it again with a newer Stet if the law on summer time changes.
 
 ## How sure it is
 The proofs rely on what Stet's libraries claim about CSV, dates and time zones.
@@ -65,20 +66,24 @@ The proofs rely on what Stet's libraries claim about CSV, dates and time zones.
 it with the sailings that were read. If they differ, nothing is saved. It's proved that no save gets
 past this check, and that it's made against the list in the file that you named, read with your
 landings, `--timezone` and `--day-starts`. The code that writes the text and the code that expands
-it are only tested, and so are the agency and the landings' names and places, which it doesn't
-compare.
+it are only tested. So is all that the check doesn't compare: the agency and its time zone, the
+landings' names and places, and the name that's shown for a route.
 
 **Proved** of the command:
-- A run of `condense` that succeeds has saved the tables, and printed every note in either file with
-  each place where it was written. Ordinary text is printed unchanged. Just how a note with line
-  breaks or control characters is shown is only tested.
+- A run of `condense` that succeeds has replaced `--out`, with as many files as there are tables.
+  That each file gets its own table's name and text is only tested.
+- Such a run has printed every note in either file, with each place where it was written. Ordinary
+  text is printed unchanged. Just how a note with line breaks or control characters is shown is only
+  tested.
 - Saving `--out` is the only way that it changes a file, and it first finds that folder missing or
-  holding only files with the tables' names. Another program could still add a file after that look.
+  holding only files with the tables' names. A file that another program adds after that look is lost.
 
 **Only tested:**
 - That a valid list is accepted, and that a mistake is reported on the right line. A test condenses
   and expands generated lists, and compares their sailings and notes with a model's.
-- Choosing between commas and semicolons, and noticing a sailing whose date changes at midnight.
+- Choosing between commas and semicolons.
+- Noticing a sailing whose date changes at midnight. Without a `call` column, some are missed (see
+  NOTES.md).
 - That no interval is missed, that calendars have the fewest exceptions, the report's counts, and
   what `expand` prints.
 - That `--out` is refused if it's a link or holds an input, and that a kill or a power cut leaves
