@@ -93,6 +93,144 @@ test "the report says when a boat was read as after midnight" with scenarios {
   })
 }
 
+const lagoon_landings = """
+  landing,name,latitude,longitude,boarding
+  AIR,Aeroporto,45.5010,12.3383,
+  MUR,Murano,45.4510,12.3505,
+  FNO,Fondamente Nove,45.4430,12.3410,
+  SMA,San Marco,45.4327,12.3388,
+  """
+
+// Saves a list as s.csv, and condenses it with landings that have no notes.
+fn condense_list(text: Str, more: Str = "") -> CommandResult {
+  write_file("landings.csv", lagoon_landings)
+  write_file("s.csv", text)
+  run_command(condensing("s.csv", more))
+}
+
+// Sunday's boat 7 is at the end of that day, 25 hours after Saturday's.
+const two_sevens = """
+  date,route,sailing,landing,departure,boarding
+  2027-01-09,Blu,7,AIR,23:15,
+  2027-01-09,Blu,7,SMA,23:55,
+  2027-01-10,Blu,7,AIR,00:15,
+  2027-01-10,Blu,7,SMA,00:55,
+  """
+
+test "a night boat with the evening before's label is published, with a warning" with scenarios {
+  with_tool(() => {
+    expect condense_list(two_sevens) == CommandResult {
+      stdout: """
+        Condensed 2 sailings into 1 pattern, with 0 repeating intervals and 2 single trips.
+        Read 1 sailing listed before 03:00 as after midnight, at the end of the listed day.
+        Check 1 sailing that may continue the evening before's under a new date, first at s.csv:4.
+
+        """,
+    }
+
+    expect run_command("expand feed").stdout == """
+      date,route,sailing,landing,arrival,departure,boarding
+      2027-01-09,Blu,1,AIR,23:15,23:15,both
+      2027-01-09,Blu,1,SMA,23:55,23:55,both
+      2027-01-10,Blu,1,AIR,24:15,24:15,both
+      2027-01-10,Blu,1,SMA,24:55,24:55,both
+
+      """
+  })
+}
+
+test "the warning counts just those boats, and comes before the notes" with scenarios {
+  text = """
+    date,route,sailing,landing,departure,boarding,note
+    2027-01-10,Blu,9,AIR,00:45,,
+    2027-01-10,Blu,9,SMA,01:25,,
+    2027-01-17,Blu,7,AIR,00:30,,Acqua alta
+    2027-01-17,Blu,7,SMA,01:10,,
+    2027-01-16,Blu,7,AIR,13:00,,
+    2027-01-16,Blu,7,SMA,13:40,,
+    2027-01-09,Blu,7,AIR,23:15,,
+    2027-01-09,Blu,7,SMA,23:55,,
+    2027-01-10,Blu,7,AIR,00:15,,
+    2027-01-10,Blu,7,SMA,00:55,,
+    2027-01-09,Blu,8,AIR,22:00,,
+    2027-01-09,Blu,8,SMA,22:40,,
+    2027-01-10,Blu,8,AIR,25:40,,
+    2027-01-10,Blu,8,SMA,26:20,,
+    """
+  with_tool(() => {
+    expect condense_list(text) == CommandResult {
+      stdout: """
+        Condensed 7 sailings into 1 pattern, with 0 repeating intervals and 7 single trips.
+        Read 3 sailings listed before 03:00 as after midnight, at the end of the listed day.
+        Check 2 sailings that may continue the evening before's under a new date, first at s.csv:4.
+
+        The tables have no field for these notes, so the planner won't show them:
+        note: Acqua alta
+          2027-01-17 Blu 7 at AIR
+
+        """,
+    }
+  })
+}
+
+test "the warning gives the line of a boat's first call, and not its first row" with scenarios {
+  text = """
+    date,route,sailing,landing,departure,boarding,call
+    2027-01-09,Blu,7,AIR,23:15,,1
+    2027-01-09,Blu,7,SMA,23:55,,2
+    2027-01-10,Blu,7,SMA,00:55,,2
+    2027-01-10,Blu,7,AIR,00:15,,1
+    """
+  with_tool(() => {
+    expect condense_list(text) == CommandResult {
+      stdout: """
+        Condensed 2 sailings into 1 pattern, with 0 repeating intervals and 2 single trips.
+        Read 1 sailing listed before 03:00 as after midnight, at the end of the listed day.
+        Check 1 sailing that may continue the evening before's under a new date, first at s.csv:5.
+
+        """,
+    }
+  })
+}
+
+test "a night boat on another route gets no warning" with scenarios {
+  with_tool(() => {
+    expect condense_list(two_sevens.replace("10,Blu", "10,Rossa")) == CommandResult {
+      stdout: """
+        Condensed 2 sailings into 2 patterns, with 0 repeating intervals and 2 single trips.
+        Read 1 sailing listed before 03:00 as after midnight, at the end of the listed day.
+
+        """,
+    }
+  })
+}
+
+const cut_at_midnight = """
+  date,route,sailing,landing,departure,boarding,call
+  2027-01-09,Blu,N,AIR,23:40,,1
+  2027-01-09,Blu,N,MUR,23:55,,2
+  2027-01-10,Blu,N,FNO,00:10,,3
+  2027-01-10,Blu,N,SMA,00:25,,4
+  """
+
+test "a sailing whose call numbers carry on under a new date is refused" with scenarios {
+  with_tool(() => {
+    expect condense_list(cut_at_midnight) == refusal(
+      1,
+      "s.csv:4: 2027-01-10 Blu N: its call numbers carry on from the date before's sailing: give it that date, or if it's a separate one, give it another label",
+    )
+  })
+}
+
+test "without its numbers it's two sailings, unnoticed if the day starts at 00:00" with scenarios {
+  unnumbered = cut_at_midnight.lines().map(line => line.cut_last(',').0).join("\n")
+  with_tool(() => {
+    expect condense_list(unnumbered, "--day-starts 00:00") == CommandResult {
+      stdout: "Condensed 2 sailings into 2 patterns, with 0 repeating intervals and 2 single trips.\n",
+    }
+  })
+}
+
 test "a run whose report is lost doesn't count as a success" with scenarios {
   with_tool(() => {
     process = start_command(condensing("day.csv"))
