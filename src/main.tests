@@ -408,9 +408,11 @@ const piers_text = """
   seaward,Seaward,45,12,pick-up
   """
 
-// The day starts at 03:00, so these include its first minute and its last.
+// The day starts at 03:00, so these include its first minute and its last. The forenoon boat may be
+// in just before noon or just after.
 table Start  | minute: Int {
   dawn       | 3 * 60
+  forenoon   | 11 * 60 + 39
   evening    | 23 * 60 + 20
   late       | 23 * 60 + 40
   midnight   | 24 * 60
@@ -431,13 +433,35 @@ data Stop {
 
 type MoreStops = List<Stop> where it.size <= 2
 
-// It sails on `days` more days after the first.
-data Boat { days: Choice, is_red: Bool, start: Start, first: Stop, second: Stop, more: MoreStops }
+// It sails on `first_day`, and on `days` more days after that.
+data Boat {
+  first_day: Choice,
+  days: Choice,
+  is_red: Bool,
+  start: Start,
+  first: Stop,
+  second: Stop,
+  more: MoreStops,
+}
+
+fn Boat.sails_on(self, day: Int) -> Bool { @first_day <= day <= @first_day + @days }
 
 type MoreBoats = List<Boat> where it.size <= 7
 
 // One row of the list, with the line that `expand` should print for it, less its sailing's number.
-data ModelRow { sailing: Text, call: Int, stop: Stop, cells: Text, expanded: Text }
+data ModelRow {
+  sailing: Text,
+  namesake: Text,  // the sailing that would have its route and label on the date before
+  call: Int,
+  is_last: Bool,
+  stop: Stop,
+  arrival: Text,  // both times are as written
+  departure: Text,
+  cells: Text,
+  expanded: Text,
+}
+
+fn model_date(day: Int) -> Text { "2027-01-0{4 + day}" }
 
 fn two_days_clock(minute: Int) -> Text { "{(minute / 60).zero_pad(2)}:{(minute % 60).zero_pad(2)}" }
 
@@ -450,7 +474,8 @@ fn Stop.boarding_word(self) -> Str {
   words[Int(@pier.picks_up and not @bars_pick_up)][Int(@pier.drops_off and not @bars_drop_off)]
 }
 
-fn Boat.rows(self, date: Str, label: Str) -> List<ModelRow> {
+fn Boat.rows(self, day: Int, label: Str) -> List<ModelRow> {
+  date = model_date(day)
   route = if @is_red { "Rossa" } else { "Blu" }
   stops: List<Stop> = [@first, @second]
   var rows = List<ModelRow>(), departure = @start.minute
@@ -462,8 +487,12 @@ fn Boat.rows(self, date: Str, label: Str) -> List<ModelRow> {
     times = "{two_days_clock(arrival)},{two_days_clock(departure)}"
     rows.push(ModelRow {
       sailing: "{date} {route} {label}",
+      namesake: "{model_date(day - 1)} {route} {label}",
       call,
+      is_last: call == @more.size + 1,
       stop,
+      arrival: stop.written(arrival),
+      departure: stop.written(departure),
       cells: "{date},{route},{label},{stop.pier.name},{arrival_cell},{stop.written(departure)},{asked}",
       expanded: "{date},{route},{stop.pier.name},{times},{stop.boarding_word()}",
     })
@@ -472,12 +501,14 @@ fn Boat.rows(self, date: Str, label: Str) -> List<ModelRow> {
   rows
 }
 
-// Boats on different routes or dates share labels, as they do in a real list.
+// Each route's sailings are numbered afresh each day, so a label may be any boat on the next.
 fn model_sailings(boats: [Boat]) -> List<List<ModelRow>> {
   var sailings = List<List<ModelRow>>()
   for at, boat in boats {
-    label = "{boats[..at].count(other => other.is_red == boat.is_red)}"
-    for day in 0..=boat.days { sailings.push(boat.rows("2027-01-0{4 + day}", label)) }
+    for day in boat.first_day..=boat.first_day + boat.days {
+      number = boats[..at].count(other => other.is_red == boat.is_red and other.sails_on(day))
+      sailings.push(boat.rows(day, "{number}"))
+    }
   }
 
   sailings
@@ -510,6 +541,32 @@ fn model_notes(rows: [ModelRow]) -> List<Text> {
   notes
 }
 
+// The warning, if any, about boats that are listed before 03:00 and whose namesakes were at their
+// last landing between noon and midnight.
+fn model_warning(rows: [ModelRow]) -> List<Text> {
+  ended_late = rows
+    .filter(row => row.is_last and [row.arrival, row.departure].any(at => "12:00" <= at <= "23:59"))
+    .map(row => row.sailing)
+  var lines = List<Int>()
+  for at, row in rows {
+    if row.call == 0 and row.departure < "03:00" and ended_late.has(row.namesake) {
+      lines.push(at + 2)
+    }
+  }
+
+  if lines.is_empty() { return [] }
+  count = if lines.size == 1 { "1 sailing" } else { "{lines.size} sailings" }
+  [
+    "Check {count} that may continue the evening before's under a new date, first at list.csv:{lines[0]}.",
+  ]
+}
+
+// The report's lines above the notes, after those that begin with "Condensed" and "Read".
+fn reported_warning(printed: Str) -> List<Text> {
+  lines = printed.cut_text("\n\n").0.lines()
+  lines[min(2, lines.size)..].map(line => Text(line))
+}
+
 fn reported_notes(printed: Str) -> List<Text> {
   var notes = List<Text>(), heading = ""
   for line in printed.lines() {
@@ -530,7 +587,7 @@ fn expanded_sailings(printed: Str) -> List<List<Text>> {
   sailings.values()
 }
 
-test "any list comes back from its tables, and its notes are reported" (
+test "any list comes back from its tables, and its notes and doubtful boats are reported" (
   one: Boat,
   others: MoreBoats,
   numbers_calls: Bool,
@@ -546,6 +603,7 @@ test "any list comes back from its tables, and its notes are reported" (
     write_file("list.csv", model_list(rows, numbers_calls))
     condensed = run_command(condensing("list.csv"))
     expect condensed.exit_code == 0 and condensed.stderr == ""
+    expect reported_warning(condensed.stdout) == model_warning(rows)
     expect reported_notes(condensed.stdout).sorted() == model_notes(rows).sorted()
     expect expanded_sailings(run_command("expand feed").stdout).sorted()
       == listed.map(calls => calls.map(row => row.expanded)).sorted()
