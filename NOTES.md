@@ -10,13 +10,6 @@
   The report counts the sailings that were read as after midnight.
 - **Is a sailing's number part of the sailing?** It's taken as only a way to tell which rows belong
   together. A repeating interval has no field for each boat's number, so numbers aren't published.
-- **Does your list ever change its date at midnight, within a sailing?** It's not meant to, and
-  without a `call` column the program can only guess. It misses a cut whose second part leaves at or
-  after `--day-starts`, so every one with `0:00`. It may also miss one on a nightly boat whose rows
-  aren't in order of time. The parts are then published as separate boats, or joined to the wrong
-  night's. And it wrongly refuses a 00:30 boat that shares its label with the day before's 13:00
-  boat, until you write 24:30. If your dates never change, the guess could go. If they do, an option
-  could say so, and join the parts.
 - **Does anything else write to `--out`?** The folder is swapped whole, so that a planner never
   reads a mix of old and new tables. The price is an exception to rule 7: a file that another
   program adds during the save is lost, with no message. Replacing the tables one by one would keep
@@ -32,6 +25,10 @@
 5. A boat after midnight stays with its service day.
 6. Every note that the tables have no field for is reported to me.
 7. A run that fails never leaves the planner half a timetable, and no run removes my other files.
+8. A list is never refused just because a night boat shares its route and label with a boat of the
+   day before, unless its call numbers carry on.
+9. Every sailing that may continue the evening before's, by the guess below, is counted in the
+   report's warning.
 
 ## Other rules
 - An interval has at least three boats. The shortest headways are taken first, a day at a time, and
@@ -48,11 +45,15 @@
 - The `boarding` column has to be there even if it's blank, so that a misspelled one is noticed.
 - Times are whole minutes from 00:00 to 47:59. Within a sailing, a time under 24:00 that's more
   than twelve hours before the one beside it, by the clock, is after midnight.
-- A sailing that's listed before the day starts is refused if the same route and label reached or
-  left its last landing between noon and midnight on the date before, since that looks like one
+- A date is always the service day, and never changes within a sailing. Rows with different dates
+  are separate sailings, and no list is refused for this on its times alone.
+- A sailing that's listed before the day starts may continue the evening before's if the same route
+  and label reached or left its last landing between noon and midnight on the date before. It's
+  published as listed. The report's warning comes straight after the line that begins "Read", and
+  gives the lowest line that holds the first call of such a sailing.
+- With a `call` column, any sailing is refused if it leaves less than twelve hours after a
+  lower-numbered call of the same route and label on the date before, since that looks like one
   sailing whose date changed.
-- With a `call` column, and for the same reason, any sailing is refused if it leaves less than twelve
-  hours after a lower-numbered call of the same route and label on the date before.
 - GTFS counts elapsed time from twelve hours before noon, so around a change of the clocks its times
   differ from the listed ones by an hour. `expand` gives the listed ones. A time that the clocks
   skip is refused, and so is one that GTFS would have to write as negative.

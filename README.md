@@ -42,6 +42,14 @@ Europe/Rome unless you set `--timezone`. In the hour that repeats when the clock
 one you mean, as `02:30+02:00` or `02:30+01:00`. The zones' rules are built into the program, so
 build it again with a newer Stet if the law on summer time changes.
 
+Rows with different dates are separate sailings. So **without a `call` column, a sailing whose date
+changes at midnight is published as two, and sometimes with no warning,** as with
+`--day-starts 00:00`. With that column, it's refused if its numbers carry on from the date before,
+within twelve hours. If a night boat has the route and label of a boat that ended in the afternoon or
+evening before, it's published as listed, and the report asks you to check it:
+
+    Check 2 sailings that may continue the evening before's under a new date, first at s.csv:4.
+
 ## How sure it is
 The proofs rely on what Stet's libraries claim about CSV, dates and time zones.
 
@@ -80,10 +88,10 @@ landings' names and places, and the name that's shown for a route.
 
 **Only tested:**
 - That a valid list is accepted, and that a mistake is reported on the right line. A test condenses
-  and expands generated lists, and compares their sailings and notes with a model's.
+  and expands generated lists, and compares their sailings, notes and warning with a model's.
 - Choosing between commas and semicolons.
-- Noticing a sailing whose date changes at midnight. Without a `call` column, some are missed (see
-  NOTES.md).
+- The warning about sailings that may continue the evening before's, and the refusal of call numbers
+  that carry on.
 - That no interval is missed, that calendars have the fewest exceptions, the report's counts, and
   what `expand` prints.
 - That `--out` is refused if it's a link or holds an input, and that a kill or a power cut leaves

@@ -13,6 +13,8 @@ pub data Listing {
   sailings: List<Sailing>,  // sorted, so that the order of the list's sailings makes no difference
   notes: List<Note>,
   read_as_after_midnight: Int,  // sailings that were listed as leaving before the day starts
+  // The first call's line, for each of those that may continue the evening before's sailing.
+  doubtful_lines: List<Int>,
   // For the claims: the rows in the file's order, and which of them each sailing was made from.
   rows: ProofOnly<List<KeyedRow>>,
   origins: ProofOnly<List<Origin>>,
@@ -71,7 +73,7 @@ pub fn read(
   }
 
   sort_calls(edit rows.by_sailing)
-  var sailings = List<Sailing>(), read_as_after_midnight = 0
+  var sailings = List<Sailing>(), read_as_after_midnight = 0, doubtful_lines = List<Int>()
   spec groups = rows.by_sailing.entry_list()
   spec var origins = List<Origin>()
   for key, calls in rows.by_sailing {
@@ -93,13 +95,7 @@ pub fn read(
     sailings.push(sailing)
     if calls[0].departure.minute < day_start {
       read_as_after_midnight += 1
-      if ends_the_evening_before(rows.by_sailing, key) {
-        fail Problem {
-          file: source.name,
-          line: calls[0].line,
-          message: "{key.describe()}: {split_at_midnight}",
-        }
-      }
+      if ends_the_evening_before(rows.by_sailing, key) { doubtful_lines.push(calls[0].line) }
     }
 
     if rows.has_call_numbers and carries_on_numbering(rows.by_sailing, key, calls[0], day_start) {
@@ -132,6 +128,7 @@ pub fn read(
     sailings,
     notes: rows.notes,
     read_as_after_midnight,
+    doubtful_lines,
     rows: rows.in_file,
     origins: proof_only(origins),
   }
@@ -199,10 +196,8 @@ fn read_rows(source: Source, known: Map<Text, Landing>) -> Rows {
   }
 }
 
-const split_at_midnight: Str = "this seems to continue the evening before's sailing: give it that date, or if it's a separate one, write its time as 24:00 or later"
-
-// A list that changes the date at midnight cuts a sailing in two, and the second part would be
-// published a day late.
+// A list that changes the date at midnight cuts a sailing in two, and the second part is published
+// a day late. Two separate boats can have the same times, so this is only grounds for a warning.
 fn ends_the_evening_before(by_sailing: Map<SailingKey, List<Row>>, key: SailingKey) -> Bool {
   day = Day.of(key.day - 1) else return false
   rows = by_sailing.get(SailingKey { ..key, day }) else return false

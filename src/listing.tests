@@ -59,7 +59,7 @@ test "a boat that leaves after midnight stays with its service day" {
     == "2027-01-04 24:05: A -7/0 both, B 185/185 both"
 }
 
-test "a sailing whose date changes at midnight isn't taken for two" {
+test "a sailing whose date changes at midnight is read as two, and the second is doubtful" {
   text = """
     {header}
     2027-01-04,Blu,N,A,,23:40,
@@ -67,23 +67,45 @@ test "a sailing whose date changes at midnight isn't taken for two" {
     2027-01-05,Blu,N,A,,00:10,
     2027-01-05,Blu,N,B,,00:25,
     """
-  expect outcome(text) == "in:4: 2027-01-05 Blu N: {split_at_midnight}"
-  expect read_text(text.replace("00:10", "24:10")).sailings.size == 2
-  expect read_text(text.replace("23:", "00:")).sailings.size == 2
+  expect outcome(text)
+    == "2027-01-04 23:40: A 0/0 both, B 15/15 both; 2027-01-05 24:10: A 0/0 both, B 15/15 both"
+  expect read_text(text).doubtful_lines == [4]
+  for separate in [text.replace("00:10", "24:10"), text.replace("23:", "00:")] {
+    listing = read_text(separate)
+    expect listing.sailings.size == 2 and listing.doubtful_lines.is_empty()
+  }
 }
 
-test "nor is one whose date changes while the boat waits at a landing" {
-  expect outcome("""
+test "so is one whose date changes while the boat waits at a landing" {
+  listing = read_text("""
     {header}
     2027-01-04,Blu,N,A,,23:40,
     2027-01-04,Blu,N,B,23:58,{each("00:02", "24:02")},
     2027-01-05,Blu,N,A,,00:15,
     2027-01-05,Blu,N,B,,00:30,
     """)
-    == "in:4: 2027-01-05 Blu N: {split_at_midnight}"
+  expect listing.sailings.size == 2 and listing.doubtful_lines == [4]
 }
 
-test "nor is a nightly boat whose numbered calls change their date" {
+test "a night boat is doubtful if its namesake's last call was from noon to midnight" {
+  (last_call, is_doubtful) = each(
+    (",11:59", false),
+    (",12:00", true),
+    ("11:59,12:00", true),
+    (",23:59", true),
+    (",24:00", false),
+  )
+  listing = read_text("""
+    {header}
+    2027-01-04,Blu,N,A,,11:00,
+    2027-01-04,Blu,N,B,{last_call},
+    2027-01-05,Blu,N,A,,02:59,
+    2027-01-05,Blu,N,B,,03:30,
+    """)
+  expect listing.sailings.size == 2 and listing.doubtful_lines.size == Int(is_doubtful)
+}
+
+test "a nightly boat whose numbered calls change their date is refused" {
   text = """
     date,route,sailing,landing,departure,boarding,call
     2027-01-04,Blu,N,A,23:40,,1

@@ -5,7 +5,8 @@ import ./listing { Listing }
 import ./sheet { Note }
 import ./timetable { Schedule }
 
-pub fn summary(listed: Listing, schedules: [Schedule], day_start: DayStart) -> Text {
+// `file` is the list's name.
+pub fn summary(file: Str, listed: Listing, schedules: [Schedule], day_start: DayStart) -> Text {
   trips = schedules.sum(schedule => schedule.trips.size)
   intervals = schedules.sum(schedule => schedule.trips.count(trip => trip.run is :repeating(_)))
   var text = "Condensed {listed.sailings.size.with_noun("sailing", "sailings")}"
@@ -17,6 +18,12 @@ pub fn summary(listed: Listing, schedules: [Schedule], day_start: DayStart) -> T
   if listed.read_as_after_midnight > 0 {
     text += "Read {listed.read_as_after_midnight.with_noun("sailing", "sailings")}"
     text += " listed before {clock.format_minute(day_start)} as after midnight, at the end of the listed day.\n"
+  }
+
+  if listed.doubtful_lines.min() is some(line) {
+    text += "Check {listed.doubtful_lines.size.with_noun("sailing", "sailings")}"
+    text += " that may continue the evening before's under a new date,"
+    text += " first at {printable(file)}:{line}.\n"
   }
 
   text
