@@ -115,7 +115,7 @@ fn condense(file: cli.File, options: Condense) {
     }
   }
 
-  summary = report.summary(sailings_source.name, listed, schedules, day_start)
+  summary = report.summary(file.text(), listed, schedules, day_start)
   io.write_stdout(summary + report.unpublished(known.notes + listed.notes)) catch e {
     fail Failure.write_failed("the tables were saved, but the report was lost: {e.unquoted()}")
   }

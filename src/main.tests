@@ -194,10 +194,11 @@ test "the warning gives the line of a boat's first call, and not its first row" 
 }
 
 test "the warning names the file as it was given, on one line" with scenarios {
-  (given, shown) = each(("./lists/my boats.csv", "./lists/my boats.csv"), ("a\nb.csv", "a b.csv"))
+  (given, shown) =
+    each(("./lists/./my boats.csv", "./lists/./my boats.csv"), ("a\nb.csv", "a b.csv"))
   with_tool(() => {
     write_file("landings.csv", lagoon_landings)
-    write_file(given.trim_prefix("./"), two_sevens)
+    write_file(given.replace("./", ""), two_sevens)
     expect run_command(condensing("'{given}'")).stdout.ends_with(", first at {shown}:4.\n")
   })
 }
