@@ -24,9 +24,31 @@ refused() {
   [ "$code" = 2 ]
 }
 
-mkdir feed
-refused feed .
+# Whatever the folder holds, a path that ends in dots is refused, and one that ends in a name works.
+for state in empty full missing; do
+  prepare() {
+    rm -rf feed
+    if [ $state != missing ]; then mkdir feed; fi
+    if [ $state = full ]; then condense . feed; fi
+  }
 
-# The advice works.
-condense . feed
-[ -f feed/trips.txt ]
+  prepare
+  if [ $state = missing ]; then
+    for out in feed/.. feed/../; do refused . $out; done
+  else
+    for out in . ./ ./. .// ../feed/. "$top/feed/."; do refused feed "$out"; done
+  fi
+
+  for out in feed/. ./feed/. feed//. feed/./. "$top/feed/."; do refused . "$out"; done
+  for out in feed feed/ ./feed feed/./ "$top/feed"; do
+    prepare
+    condense . "$out"
+    [ -f feed/trips.txt ]
+  done
+done
+
+# Dots within a name are ordinary.
+for out in .feed feed. ...; do
+  condense . $out
+  [ -f $out/trips.txt ]
+done
