@@ -59,6 +59,9 @@
   skip is refused, and so is one that GTFS would have to write as negative.
 - `--out` is replaced as a whole. It's refused if it's a link, if it holds an input or anything but
   the eight tables, or if the folder above it is missing.
+- An `--out` that ends in `.` or `..` is a wrong option, and the message says to name the folder from
+  outside it. The folder that the command runs in can't be replaced under another name either, such
+  as `../feed`, but that's reported as a denied write, with exit 3.
 - `expand` numbers each day's sailings from 1, writes times after midnight as 24:00 and later, and
   has no notes. To condense its list again, use the same `--day-starts` and `--timezone`.
 - `expand` needs all eight tables, and refuses what it can't list exactly, such as an interval

@@ -94,8 +94,8 @@ landings' names and places, and the name that's shown for a route.
   that carry on.
 - That no interval is missed, that calendars have the fewest exceptions, the report's counts, and
   what `expand` prints.
-- That `--out` is refused if it's a link or holds an input, and that a kill or a power cut leaves
-  all the old tables or all the new ones.
+- That `--out` is refused if it's a link, ends in `.` or `..`, or holds an input, and that a kill or
+  a power cut leaves all the old tables or all the new ones.
 
 test/whole_year.py also expands a year of 265,000 sailings (2.1 million rows) with its own code.
 Condensing those takes 2 to 4 seconds and 500 MB. No real planner has been tried on the tables.

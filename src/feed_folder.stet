@@ -7,6 +7,9 @@ import ./gtfs { Feed, Table }
 // The folder holds something that replacing it would remove.
 pub data OtherFile { name: Text }
 
+// The path ends in . or .., and a folder can only be replaced by its name in the one above.
+pub data Unnamed {}
+
 // The new folder takes the old one's place in one step, so a planner never finds a mix of the two.
 pub fn save(folder: Path, feed: Feed) {
   claim never uses files except [
@@ -24,6 +27,7 @@ pub fn save(folder: Path, feed: Feed) {
   }
 
   check_holds_only_tables(folder)
+  if folder.name() is none { fail Unnamed {} }
   options = system.TreeOptions {
     max_total_bytes: Size.largest(),
     mode: 0o666,

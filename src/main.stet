@@ -46,6 +46,9 @@ Condense is cli.Cli {
 // The ways that a run can fail. Each holds the message for the user.
 type Failure = bad_data(Text) | bad_option(Text) | read_failed(Text) | write_failed(Text)
 
+const unnamed_out: Str =
+  "--out can't end in \".\" or \"..\": name the folder from outside it, in the folder above"
+
 // Only `condense` changes any file, and only by saving the tables.
 claim never uses files except [files.read, feed_folder.save]
 claim never uses feed_folder.save except [condense]
@@ -111,6 +114,7 @@ fn condense(file: cli.File, options: Condense) {
       feed_folder.OtherFile(other) => Failure.bad_option(
         "--out holds {other.name}, which isn't one of the tables, so it wasn't replaced"
       )
+      feed_folder.Unnamed(_) => Failure.bad_option(unnamed_out)
       else => Failure.write_failed("couldn't save the tables in {options.out.path()}: {e}")
     }
   }
@@ -151,7 +155,12 @@ fn read_day_start(text: Str) -> DayStart? { DayStart.of(try clock.parse_minute(t
 // Refuses an input that would be removed along with the old tables.
 fn read_input(path: Path, out: Path) -> Source {
   text = io.read_text(path) catch e { fail Failure.read_failed(e.unquoted()) }
-  is_inside = io.is_within(path, out) catch e { fail Failure.read_failed(e.unquoted()) }
+  is_inside = io.is_within(path, out) catch e {
+    // A path such as feed/. can't even be compared while feed is missing.
+    if out.name() is none { fail Failure.bad_option(unnamed_out) }
+    fail Failure.read_failed(e.unquoted())
+  }
+
   if is_inside {
     fail Failure.bad_option("--out would replace the input {path}")
   }
