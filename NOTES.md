@@ -37,7 +37,8 @@
 - A trip's id, such as P2-5, gives its pattern's number and its own. Ids may change with the list,
   but not with the order of its sailings.
 - A calendar has the fewest exceptions that any weekly rule and range of dates would allow.
-- Routes are published as ferries. A landing at which no boat calls is left out.
+- Routes are published as ferries, each under its own name. A landing at which no boat calls is left
+  out.
 - The first mistake stops the run, and is reported with its file and line. A list with no sailings
   is one, as are a sailing with one call, times that go backwards, and a row whose `boarding` allows
   more than its landing's.

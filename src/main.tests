@@ -215,6 +215,14 @@ test "a night boat on another route gets no warning" with scenarios {
   })
 }
 
+test "each route is shown under its own name" with scenarios {
+  with_tool(() => {
+    expect condense_list(two_sevens.replace("10,Blu", "10,Rossa")).exit_code == 0
+    expect read_file("feed/routes.txt")
+      == "route_id,agency_id,route_short_name,route_type\nBlu,1,Blu,4\nRossa,1,Rossa,4\n"
+  })
+}
+
 const cut_at_midnight = """
   date,route,sailing,landing,departure,boarding,call
   2027-01-09,Blu,N,AIR,23:40,,1
