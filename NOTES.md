@@ -63,6 +63,8 @@
 - An `--out` that ends in `.` or `..` is a wrong option, and the message says to name the folder from
   outside it. The folder that the command runs in can't be replaced under another name either, such
   as `../feed`, but that's reported as a denied write, with exit 3.
+- The tables get the permissions of any new file, on a first run and on a rerun, since the planner
+  may run under another account.
 - `expand` numbers each day's sailings from 1, writes times after midnight as 24:00 and later, and
   has no notes. To condense its list again, use the same `--day-starts` and `--timezone`.
 - `expand` needs all eight tables, and refuses what it can't list exactly, such as an interval

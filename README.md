@@ -96,6 +96,7 @@ landings' names and places, and the name that's shown for a route.
   what `expand` prints.
 - That `--out` is refused if it's a link, ends in `.` or `..`, or holds an input, and that a kill or
   a power cut leaves all the old tables or all the new ones.
+- That the tables get the permissions of any new file.
 
 test/whole_year.py also expands a year of 265,000 sailings (2.1 million rows) with its own code.
 Condensing those takes 2 to 4 seconds and 500 MB. No real planner has been tried on the tables.
