@@ -10,10 +10,6 @@
   The report counts the sailings that were read as after midnight.
 - **Is a sailing's number part of the sailing?** It's taken as only a way to tell which rows belong
   together. A repeating interval has no field for each boat's number, so numbers aren't published.
-- **Does anything else write to `--out`?** The folder is swapped whole, so that a planner never
-  reads a mix of old and new tables. The price is an exception to rule 7: a file that another
-  program adds during the save is lost, with no message. Replacing the tables one by one would keep
-  that file, but a planner could then read a mix.
 
 ## Rules that must always hold
 1. Expanding the tables gives exactly the sailings that I listed, to the minute: none lost, none
@@ -58,8 +54,10 @@
 - GTFS counts elapsed time from twelve hours before noon, so around a change of the clocks its times
   differ from the listed ones by an hour. `expand` gives the listed ones. A time that the clocks
   skip is refused, and so is one that GTFS would have to write as negative.
-- `--out` is replaced as a whole. It's refused if it's a link, if it holds an input or anything but
-  the eight tables, or if the folder above it is missing.
+- Nothing else writes to `--out`, so it's swapped whole, and a planner never reads a mix of old and
+  new tables. Rule 7 relies on that: a file that another program added during the save would be lost.
+- `--out` is refused if it's a link, if it holds an input or anything but the eight tables, or if the
+  folder above it is missing.
 - An `--out` that ends in `.` or `..` is a wrong option, and the message says to name the folder from
   outside it. The folder that the command runs in can't be replaced under another name either, such
   as `../feed`, but that's reported as a denied write, with exit 3.
