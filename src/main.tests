@@ -193,6 +193,25 @@ test "the warning gives the line of a boat's first call, and not its first row" 
   })
 }
 
+test "of several boats, the warning gives the lowest line that holds a first call" with scenarios {
+  text = """
+    date,route,sailing,landing,departure,boarding,call
+    2027-01-10,Blu,7,SMA,00:55,,2
+    2027-01-10,Blu,8,AIR,00:30,,1
+    2027-01-10,Blu,7,AIR,00:15,,1
+    2027-01-10,Blu,8,SMA,01:10,,2
+    2027-01-09,Blu,7,AIR,23:00,,1
+    2027-01-09,Blu,7,SMA,23:40,,2
+    2027-01-09,Blu,8,AIR,23:15,,1
+    2027-01-09,Blu,8,SMA,23:55,,2
+    """
+  with_tool(() => {
+    expect condense_list(text).stdout.ends_with(
+      "Check 2 sailings that may continue the evening before's under a new date, first at s.csv:3.\n"
+    )
+  })
+}
+
 test "the warning names the file as it was given, on one line" with scenarios {
   (given, shown) =
     each(("./lists/./my boats.csv", "./lists/./my boats.csv"), ("a\nb.csv", "a b.csv"))
