@@ -44,9 +44,11 @@ build it again with a newer Stet if the law on summer time changes.
 
 Rows with different dates are separate sailings. So **without a `call` column, a sailing whose date
 changes at midnight is published as two, and sometimes with no warning,** as with
-`--day-starts 00:00`. With that column, it's refused if its numbers carry on from the date before,
-within twelve hours. If a night boat has the route and label of a boat that ended in the afternoon or
-evening before, it's published as listed, and the report asks you to check it:
+`--day-starts 00:00`. On a nightly boat, a part may instead be joined to the wrong night's. With that
+column, it's refused if its numbers carry on from the date before, within twelve hours.
+
+A boat that's listed before the day starts may have the route and label of one that ended in the
+afternoon or evening before. It's published as listed, and the report asks you to check it:
 
     Check 2 sailings that may continue the evening before's under a new date, first at s.csv:4.
 
