@@ -13,7 +13,8 @@
 
 ## Rules that must always hold
 1. Expanding the tables gives exactly the sailings that I listed, to the minute: none lost, none
-   added, and two boats that leave together are still two.
+   added, and two boats that leave together are still two. Only my closures change their
+   restrictions.
 2. A repeating interval never invents a boat to fill a gap.
 3. A calendar never runs a boat on a day when I didn't list it, or drops a day when I did.
 4. Sailings with different boarding restrictions never share a pattern, and nobody is told to board
@@ -25,6 +26,10 @@
    day before, unless its call numbers carry on.
 9. Every sailing that may continue the evening before's, by the guess below, is counted in the
    report's warning.
+10. Nobody is told to board or get off where and when a closure forbids it.
+11. A closure never adds, drops or moves a boat, lifts a restriction, or changes a call outside it.
+12. With closures, the tables are byte for byte those that I'd get by typing the resulting
+    restrictions into the list.
 
 ## Other rules
 - An interval has at least three boats. The shortest headways are taken first, a day at a time, and
@@ -54,6 +59,19 @@
 - GTFS counts elapsed time from twelve hours before noon, so around a change of the clocks its times
   differ from the listed ones by an hour. `expand` gives the listed ones. A time that the clocks
   skip is refused, and so is one that GTFS would have to write as negative.
+- A closure's `from` and `until` are a date, one space and a time. The time is written as in the
+  list, so `9:15` and `09:15:00` work, but it's under 24:00. They're compared as moments, so
+  `02:15+01:00` is later than `02:30+02:00`.
+- A closure that begins and ends while a boat waits at its landing doesn't cover that boat.
+- A closure's `route` has to be spelled as in the list, on any date. Its `landing` may be one at
+  which no boat calls.
+- The report has a line for each closure, in the file's order, after the lines about the list and
+  before the notes. Its routes are in code point order. The warning about sailings that are left
+  with no ride comes last, and gives the lowest line that holds the first call of one.
+- Closures' notes come after the list's, even if the closure covers nothing. Their place begins with
+  `MUR`, `Blu at MUR`, `Blu at every landing` or `every landing`, and has the times as typed.
+- A year of 80,000 sailings with 2,000 closures of a few hours takes at most about twice as long as
+  with none.
 - Nothing else writes to `--out`, so it's swapped whole, and a planner never reads a mix of old and
   new tables. Rule 7 relies on that: a file that another program added during the save would be lost.
 - `--out` is refused if it's a link, if it holds an input or anything but the eight tables, or if the
