@@ -6,7 +6,7 @@ import time
 import zone { LocalTime, Zone }
 import ./sailings { Day, Minute }
 
-const minutes_per_day = 24 * 60
+pub const minutes_per_day = 24 * 60
 
 // A time on the clock, from 00:00 on the service day to 47:59, at the end of the next day.
 pub type ClockMinute = Int where 0 <= it < 2 * minutes_per_day
@@ -156,6 +156,29 @@ pub fn service_minute(local_zone: Zone, day: Day, written: WrittenTime) -> Minut
     }
   }
 
+  moment = moment_at(local_zone, day, written)
+  seconds = (moment - (origin(local_zone, day) else fail TimeProblem.outside_day)).seconds()
+  if seconds % 60 != 0 { fail TimeProblem.outside_day }
+  Minute.of(seconds / 60) else fail TimeProblem.outside_day
+}
+
+// Whether the clocks read this time at a moment, counting from 00:00 on `day`. Its offset has to be
+// the zone's, and if it has none, they mustn't read the same at any other moment.
+pub spec fn WrittenTime.is_moment(self, local_zone: Zone, day: Day, moment: Moment) -> Bool {
+  micros_on_clock(local_zone, day, moment) == @minute * 1m.micros()
+    and if @utc_offset is some(offset) {
+      local_zone.offset_at(moment).seconds == offset * 60
+    } else {
+      every other: Moment {
+        if micros_on_clock(local_zone, day, other) == @minute * 1m.micros() { other == moment }
+      }
+    }
+}
+
+// The moment at which the clocks read a time, counting from 00:00 on `day`.
+pub fn moment_at(local_zone: Zone, day: Day, written: WrittenTime) -> Moment {
+  claim if succeeds and is_in_proved_years(day) { written.is_moment(local_zone, day, result) }
+
   reading = clock_reading(day, written.minute) else fail TimeProblem.outside_day
   moments: List<Moment> = match local_zone.to_moment(reading) {
     :unique(only) => [only]
@@ -163,7 +186,7 @@ pub fn service_minute(local_zone: Zone, day: Day, written: WrittenTime) -> Minut
     :skipped(_, _) => fail TimeProblem.skipped
   }
 
-  moment = match (written.utc_offset, moments[..]) {
+  match (written.utc_offset, moments[..]) {
     (none, [first, second]) =>
       fail TimeProblem.repeated(offset_text(local_zone, first), offset_text(local_zone, second))
     (none, _) => moments[0]
@@ -171,10 +194,6 @@ pub fn service_minute(local_zone: Zone, day: Day, written: WrittenTime) -> Minut
       each => local_zone.offset_at(each).seconds == offset * 60
     ) else fail TimeProblem.wrong_offset
   }
-
-  seconds = (moment - (origin(local_zone, day) else fail TimeProblem.outside_day)).seconds()
-  if seconds % 60 != 0 { fail TimeProblem.outside_day }
-  Minute.of(seconds / 60) else fail TimeProblem.outside_day
 }
 
 // Writes a minute of a service day as the operator would, with 24:30 for half past midnight.
