@@ -209,7 +209,7 @@ pub fn clock_text(local_zone: Zone, day: Day, minute: Minute) -> Text? {
 }
 
 // The moment from which GTFS counts a service day's times.
-fn origin(local_zone: Zone, day: Day) -> Moment? {
+pub fn origin(local_zone: Zone, day: Day) -> Moment? {
   claim if result is some(start) and is_in_proved_years(day) {
     micros_on_clock(local_zone, day, start + 12h) == 12h.micros()
   }

@@ -10,7 +10,7 @@ import ./sheet { Note, Problem, Record, Sheet, Source }
 part listing_spec
 
 pub data Listing {
-  sailings: List<Sailing>,  // sorted, so that the order of the list's sailings makes no difference
+  sailings: List<Sailing>,  // in the order of their first rows
   notes: List<Note>,
   read_as_after_midnight: Int,  // sailings that were listed as leaving before the day starts
   // The first call's line, for each of those that may continue the evening before's sailing.
@@ -123,7 +123,6 @@ pub fn read(
   }
 
   prove every sailing in sailings { obeys_landings(sailing, known) }
-  sailings.sort()
   Listing {
     sailings,
     notes: rows.notes,

@@ -25,7 +25,7 @@ fn Sailing.describe(self) -> Text {
 // The sailings in a list, or else its problem.
 fn outcome(text: Str, day_start: DayStart = 180) -> Text {
   listing = read_text(text, day_start) catch problem { return problem.describe() }
-  listing.sailings.map(sailing => sailing.describe()).join("; ")
+  listing.sailings.sorted().map(sailing => sailing.describe()).join("; ")
 }
 
 // The same, for one sailing whose rows are given from the landing on.

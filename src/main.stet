@@ -5,6 +5,8 @@ import system
 import tzdata
 import url
 import ./clock { DayStart }
+import ./closing
+import ./closures { Closures }
 import ./expansion
 import ./feed_folder
 import ./gtfs { Feed, Operator }
@@ -24,6 +26,7 @@ type Command =
 
 data Condense {
   landings: cli.File,              // the CSV file that says where the landings are
+  closures: cli.File?,             // a CSV file that says when landings are closed
   out: cli.File,                   // the folder for the tables, which replace any that are there
   operator: Text,                  // the operator's name
   url: Text,                       // the operator's website
@@ -36,6 +39,7 @@ Options is cli.Cli { command as "COMMAND" }
 
 Condense is cli.Cli {
   landings as "--landings FILE",
+  closures as "--closures FILE",
   out as "--out FOLDER",
   operator as "--operator NAME",
   url as "--url URL",
@@ -98,11 +102,26 @@ fn condense(file: cli.File, options: Condense) {
 
   landings_source = read_input(options.landings.path(), options.out.path())
   sailings_source = read_input(file.path(), options.out.path())
+  closures_source = options.closures.map(named => read_input(named.path(), options.out.path()))
   known = landings.read(landings_source) catch e { fail Failure.bad_data(e.describe()) }
-  listed = listing.read(sailings_source, known.by_id, local_zone, day_start) catch e {
+  var listed = listing.read(sailings_source, known.by_id, local_zone, day_start) catch e {
     fail Failure.bad_data(e.describe())
   }
 
+  closed = if closures_source is some(source) {
+    routes = Set.of(listed.sailings.map(sailing => sailing.pattern.route))
+    closures.read(source, known.by_id, routes, local_zone) catch e {
+      fail Failure.bad_data(e.describe())
+    }
+  } else {
+    Closures {}
+  }
+
+  closing.apply(closed.in_file, edit listed.sailings, local_zone)
+
+  // The tables don't depend on the order of the list's sailings, or on where a restriction came
+  // from.
+  listed.sailings.sort()
   schedules = timetable.condense(listed.sailings)
   feed = gtfs.write(operator, known.by_id, schedules)
   if not expands_to(feed, listed.sailings) {
@@ -120,7 +139,7 @@ fn condense(file: cli.File, options: Condense) {
   }
 
   summary = report.summary(file.text(), listed, schedules, day_start)
-  io.write_stdout(summary + report.unpublished(known.notes + listed.notes)) catch e {
+  io.write_stdout(summary + report.unpublished(known.notes + listed.notes + closed.notes)) catch e {
     fail Failure.write_failed("the tables were saved, but the report was lost: {e.unquoted()}")
   }
 }

@@ -428,6 +428,237 @@ test "two runs at once act as if one ran after the other" with scenarios {
   with_tool(() => check_concurrent(condensing("day.csv"), condensing("night.csv"), busy: ["busy"]))
 }
 
+const closable_landings = """
+  landing,name,latitude,longitude,boarding
+  AIR,Aeroporto,45.5010,12.3383,
+  MUR,Murano,45.4510,12.3505,
+  OSP,Ospedale,45.4410,12.3450,drop-off
+  SMA,San Marco,45.4327,12.3388,
+  """
+
+// Saves a list as s.csv and its closures as c.csv, and condenses them.
+fn condense_closed(list_text: Str, closures_text: Str, more: Str = "") -> CommandResult {
+  write_file("landings.csv", closable_landings)
+  write_file("s.csv", list_text)
+  write_file("c.csv", closures_text)
+  run_command(condensing("s.csv", "--closures c.csv {more}"))
+}
+
+const high_tide = """
+  date,route,sailing,landing,departure,boarding
+  2027-01-09,Rossa,1,AIR,09:20,
+  2027-01-09,Rossa,1,MUR,09:40,
+  2027-01-09,Blu,1,AIR,08:00,
+  2027-01-09,Blu,1,MUR,08:15,
+  2027-01-09,Blu,1,SMA,08:40,
+  2027-01-09,Blu,2,AIR,08:30,
+  2027-01-09,Blu,2,MUR,08:45,
+  2027-01-09,Blu,2,SMA,09:10,
+  2027-01-09,Blu,3,AIR,09:00,
+  2027-01-09,Blu,3,MUR,09:15,
+  2027-01-09,Blu,3,SMA,09:40,
+  2027-01-09,Blu,4,AIR,09:30,
+  2027-01-09,Blu,4,MUR,09:45,
+  2027-01-09,Blu,4,SMA,10:10,
+  2027-01-09,Blu,5,AIR,10:00,
+  2027-01-09,Blu,5,MUR,10:15,
+  2027-01-09,Blu,5,SMA,10:40,
+  2027-01-09,Blu,6,AIR,10:30,
+  2027-01-09,Blu,6,MUR,10:45,
+  2027-01-09,Blu,6,SMA,11:10,
+  2027-01-09,Blu,7,AIR,11:00,
+  2027-01-09,Blu,7,MUR,11:15,
+  2027-01-09,Blu,7,SMA,11:40,
+  """
+
+const high_tide_closures = """
+  landing,from,until,boarding,note
+  MUR,2027-01-09 09:15,2027-01-09 10:15,neither,Acqua alta
+  """
+
+test "a closure includes the time that it's from, and excludes the one that it's until"
+    with scenarios {
+  with_tool(() => {
+    expect condense_closed(high_tide, high_tide_closures).exit_code == 0
+    expect run_command("expand feed").stdout == """
+      date,route,sailing,landing,arrival,departure,boarding
+      2027-01-09,Blu,1,AIR,08:00,08:00,both
+      2027-01-09,Blu,1,MUR,08:15,08:15,both
+      2027-01-09,Blu,1,SMA,08:40,08:40,both
+      2027-01-09,Blu,2,AIR,08:30,08:30,both
+      2027-01-09,Blu,2,MUR,08:45,08:45,both
+      2027-01-09,Blu,2,SMA,09:10,09:10,both
+      2027-01-09,Blu,3,AIR,09:00,09:00,both
+      2027-01-09,Blu,3,MUR,09:15,09:15,neither
+      2027-01-09,Blu,3,SMA,09:40,09:40,both
+      2027-01-09,Rossa,4,AIR,09:20,09:20,both
+      2027-01-09,Rossa,4,MUR,09:40,09:40,neither
+      2027-01-09,Blu,5,AIR,09:30,09:30,both
+      2027-01-09,Blu,5,MUR,09:45,09:45,neither
+      2027-01-09,Blu,5,SMA,10:10,10:10,both
+      2027-01-09,Blu,6,AIR,10:00,10:00,both
+      2027-01-09,Blu,6,MUR,10:15,10:15,both
+      2027-01-09,Blu,6,SMA,10:40,10:40,both
+      2027-01-09,Blu,7,AIR,10:30,10:30,both
+      2027-01-09,Blu,7,MUR,10:45,10:45,both
+      2027-01-09,Blu,7,SMA,11:10,11:10,both
+      2027-01-09,Blu,8,AIR,11:00,11:00,both
+      2027-01-09,Blu,8,MUR,11:15,11:15,both
+      2027-01-09,Blu,8,SMA,11:40,11:40,both
+
+      """
+  })
+}
+
+const night_tide = """
+  date,route,sailing,landing,arrival,departure,boarding
+  2027-01-09,Blu,N1,AIR,,23:35,
+  2027-01-09,Blu,N1,MUR,23:55,00:05,
+  2027-01-09,Blu,N1,SMA,,00:30,
+  2027-01-09,Blu,N2,AIR,,00:05,
+  2027-01-09,Blu,N2,MUR,,00:25,
+  2027-01-09,Blu,N2,SMA,,00:50,
+  2027-01-09,Blu,N3,AIR,,24:35,
+  2027-01-09,Blu,N3,MUR,24:55,25:00,
+  2027-01-09,Blu,N3,SMA,,25:25,
+  2027-01-10,Blu,N2,AIR,,00:05,
+  2027-01-10,Blu,N2,MUR,,00:25,
+  2027-01-10,Blu,N2,SMA,,00:50,
+  """
+
+const night_tide_closures = """
+  landing,from,until,boarding
+  MUR,2027-01-10 00:00,2027-01-10 01:00,neither
+  """
+
+test "a closure is on a calendar date, and a waiting boat is judged twice" with scenarios {
+  with_tool(() => {
+    expect condense_closed(night_tide, night_tide_closures).exit_code == 0
+    expect run_command("expand feed").stdout == """
+      date,route,sailing,landing,arrival,departure,boarding
+      2027-01-09,Blu,1,AIR,23:35,23:35,both
+      2027-01-09,Blu,1,MUR,23:55,24:05,drop-off
+      2027-01-09,Blu,1,SMA,24:30,24:30,both
+      2027-01-09,Blu,2,AIR,24:05,24:05,both
+      2027-01-09,Blu,2,MUR,24:25,24:25,neither
+      2027-01-09,Blu,2,SMA,24:50,24:50,both
+      2027-01-09,Blu,3,AIR,24:35,24:35,both
+      2027-01-09,Blu,3,MUR,24:55,25:00,pick-up
+      2027-01-09,Blu,3,SMA,25:25,25:25,both
+      2027-01-10,Blu,1,AIR,24:05,24:05,both
+      2027-01-10,Blu,1,MUR,24:25,24:25,both
+      2027-01-10,Blu,1,SMA,24:50,24:50,both
+
+      """
+  })
+}
+
+const fog_and_tide = """
+  date,route,sailing,landing,departure,boarding,note
+  2027-01-09,Blu,1,AIR,08:00,,
+  2027-01-09,Blu,1,MUR,08:15,,
+  2027-01-09,Blu,1,OSP,08:30,,Acqua alta
+  2027-01-09,Blu,1,SMA,08:45,,
+  2027-01-09,Rossa,1,AIR,08:05,,
+  2027-01-09,Rossa,1,MUR,08:25,,
+  2027-01-09,Rossa,1,SMA,08:50,,
+  2027-01-09,Arancio,1,AIR,08:10,,
+  2027-01-09,Arancio,1,MUR,08:20,,
+  2027-01-09,Arancio,1,SMA,08:55,drop-off,
+  2027-01-09,Rossa,2,OSP,08:40,,
+  2027-01-09,Rossa,2,SMA,08:55,,
+  """
+
+const fog_and_tide_closures = """
+  route;landing;boarding;from;until;note
+  Rossa;;neither;2027-01-09 06:00;2027-01-09 12:00;Fog
+  ;MUR;drop-off;2027-01-09 08:00;2027-01-09 09:00;
+  Blu;MUR;pick-up;2027-01-08 20:00;2027-01-09 08:30;
+  ;OSP;pick-up;2027-01-09 08:00;2027-01-09 08:35;
+  ;SMA;both;2027-01-09 08:00;2027-01-09 09:00;Acqua alta
+  ;SMA;neither;2027-02-01 08:00;2027-02-01 09:00;Acqua alta
+  """
+
+test "where restrictions overlap, only what all of them allow is left" with scenarios {
+  with_tool(() => {
+    expect condense_closed(fog_and_tide, fog_and_tide_closures).exit_code == 0
+    expect run_command("expand feed").stdout == """
+      date,route,sailing,landing,arrival,departure,boarding
+      2027-01-09,Blu,1,AIR,08:00,08:00,both
+      2027-01-09,Blu,1,MUR,08:15,08:15,neither
+      2027-01-09,Blu,1,OSP,08:30,08:30,neither
+      2027-01-09,Blu,1,SMA,08:45,08:45,both
+      2027-01-09,Rossa,2,AIR,08:05,08:05,neither
+      2027-01-09,Rossa,2,MUR,08:25,08:25,neither
+      2027-01-09,Rossa,2,SMA,08:50,08:50,neither
+      2027-01-09,Arancio,3,AIR,08:10,08:10,both
+      2027-01-09,Arancio,3,MUR,08:20,08:20,drop-off
+      2027-01-09,Arancio,3,SMA,08:55,08:55,drop-off
+      2027-01-09,Rossa,4,OSP,08:40,08:40,neither
+      2027-01-09,Rossa,4,SMA,08:55,08:55,neither
+
+      """
+  })
+}
+
+test "a mistake in the closures is given with its line, and leaves the old tables" with scenarios {
+  list_text = """
+    date,route,sailing,landing,departure,boarding
+    2027-01-09,Blu,1,AIR,08:00,
+    2027-01-09,Blu,1,SMA,08:40,
+    """
+  closures_text = """
+    landing,route,from,until,boarding
+    SMA,Blu,2027-01-09 08:00,2027-01-09 09:00,neither
+    SMA,Blue,2027-01-09 10:00,2027-01-09 11:00,neither
+    """
+  with_tool(() => {
+    expect run_command(condensing("day.csv")).exit_code == 0
+    before = read_tables()
+    expect condense_closed(list_text, closures_text)
+      == refusal(1, "c.csv:3: route \"Blue\" isn't in the list of sailings")
+    expect read_tables() == before
+  })
+}
+
+fn read_tables() -> List<Text> {
+  gtfs.Table.all.map(kind => read_file("feed/{kind.file_name()}") else panic("it was saved"))
+}
+
+test "closures that have only a header change nothing" with scenarios {
+  with_tool(() => {
+    with_header = condense_closed(fog_and_tide, "landing,from,until,boarding")
+    tables = read_tables()
+    expect run_command(condensing("s.csv")) == with_header and read_tables() == tables
+  })
+}
+
+test "the closures are read and protected like the other inputs" with scenarios {
+  with_tool(() => {
+    expect run_command(condensing("day.csv", "--closures x.csv"))
+      == refusal(2, "x.csv: no such file or folder")
+    write_file("feed/trips.txt", high_tide_closures)
+    expect run_command(condensing("day.csv", "--closures feed/trips.txt"))
+      == refusal(2, "--out would replace the input feed/trips.txt")
+    expect read_file("feed/trips.txt") == high_tide_closures
+  })
+}
+
+test "the closures' notes come after the list's, even if they cover nothing" with scenarios {
+  with_tool(() => {
+    expect condense_closed(fog_and_tide, fog_and_tide_closures).stdout.ends_with("""
+      The tables have no field for these notes, so the planner won't show them:
+      note: Acqua alta
+        2027-01-09 Blu 1 at OSP
+        SMA from 2027-01-09 08:00 until 2027-01-09 09:00
+        SMA from 2027-02-01 08:00 until 2027-02-01 09:00
+      note: Fog
+        Rossa at every landing from 2027-01-09 06:00 until 2027-01-09 12:00
+
+      """)
+  })
+}
+
 // A model of the whole command. It writes a list in the ways that an operator might, and knows what
 // the list means without the program's help. There are few values, so that boats often coincide.
 type Choice = Int where 0 <= it <= 2
