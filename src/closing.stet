@@ -1,22 +1,44 @@
-// Applies closures to sailings.
+// Applies closures to sailings, and finds what the operator should be told about that.
 import zone { Zone }
 import ./clock
 import ./closures { Closure }
 import ./sailings { Call, Day, Sailing, max_minute }
 
+pub data Effects {
+  covered: List<Map<Text, Int>>,  // for each closure, how many sailings it covers on each route
+  no_ride_lines: List<Int>,  // the first call's line, for each sailing that has lost its last ride
+}
+
 // Takes away from each call what the closures forbid there.
-pub fn apply(closures: [Closure], edit sailings: [Sailing], local_zone: Zone) {
+pub fn apply(
+  closures: [Closure],
+  edit sailings: [Sailing],
+  first_call_lines: [Int],
+  local_zone: Zone,
+) -> Effects {
+  require first_call_lines.size == sailings.size
+
+  var effects = Effects { covered: closures.map(_ => Map<Text, Int>()), no_ride_lines: [] }
+
   // A year may have thousands of closures, so the few that are near each day are found once.
   var by_day = Map<Day, List<Int>>()
-  for edit sailing in sailings {
+  for at, edit sailing in sailings {
     origin = clock.origin(local_zone, sailing.day) else panic("a listed day has a noon")
     nearby = by_day.get_or_insert_by(sailing.day, () => find_nearby(closures, origin))
     start = origin + 1m * sailing.start
     covering = nearby.filter(index => covers(closures[index], sailing, start))
+    had_ride = has_ride(sailing.pattern.calls)
     for index in covering {
+      effects.covered[index].increment(sailing.pattern.route)
       for edit call in sailing.pattern.calls { restrict(edit call, closures[index], start) }
     }
+
+    if had_ride and not has_ride(sailing.pattern.calls) {
+      effects.no_ride_lines.push(first_call_lines[at])
+    }
   }
+
+  effects
 }
 
 // The indexes of the closures that could hold any call of a service day that's counted from
@@ -56,3 +78,8 @@ fn holds(closure: Closure, landing: Str, moment: Moment) -> Bool {
 }
 
 fn matches(only: Text?, name: Str) -> Bool { only is none or only == name }
+
+fn has_ride(calls: [Call]) -> Bool {
+  boards_at = calls.find_where(call => call.boarding.picks_up) else return false
+  calls[boards_at + 1..].any(call => call.boarding.drops_off)
+}

@@ -10,7 +10,8 @@ import ./sheet { Note, Problem, Record, Sheet, Source }
 part listing_spec
 
 pub data Listing {
-  sailings: List<Sailing>,  // in the order of their first rows
+  sailings: List<Sailing>,      // in the order of their first rows
+  first_call_lines: List<Int>,  // one for each sailing, in that order
   notes: List<Note>,
   read_as_after_midnight: Int,  // sailings that were listed as leaving before the day starts
   // The first call's line, for each of those that may continue the evening before's sailing.
@@ -74,6 +75,7 @@ pub fn read(
 
   sort_calls(edit rows.by_sailing)
   var sailings = List<Sailing>(), read_as_after_midnight = 0, doubtful_lines = List<Int>()
+  var first_call_lines = List<Int>()
   spec groups = rows.by_sailing.entry_list()
   spec var origins = List<Origin>()
   for key, calls in rows.by_sailing {
@@ -93,6 +95,7 @@ pub fn read(
 
     spec origins = origins + [Origin { key, rows: calls, sailing }]
     sailings.push(sailing)
+    first_call_lines.push(calls[0].line)
     if calls[0].departure.minute < day_start {
       read_as_after_midnight += 1
       if ends_the_evening_before(rows.by_sailing, key) { doubtful_lines.push(calls[0].line) }
@@ -125,6 +128,7 @@ pub fn read(
   prove every sailing in sailings { obeys_landings(sailing, known) }
   Listing {
     sailings,
+    first_call_lines,
     notes: rows.notes,
     read_as_after_midnight,
     doubtful_lines,

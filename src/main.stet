@@ -117,7 +117,7 @@ fn condense(file: cli.File, options: Condense) {
     Closures {}
   }
 
-  closing.apply(closed.in_file, edit listed.sailings, local_zone)
+  effects = closing.apply(closed.in_file, edit listed.sailings, listed.first_call_lines, local_zone)
 
   // The tables don't depend on the order of the list's sailings, or on where a restriction came
   // from.
@@ -138,7 +138,12 @@ fn condense(file: cli.File, options: Condense) {
     }
   }
 
-  summary = report.summary(file.text(), listed, schedules, day_start)
+  var summary = report.summary(file.text(), listed, schedules, day_start)
+  if options.closures is some(named) {
+    summary += report.coverage(named.text(), closed.in_file, effects)
+    summary += report.lost_rides(file.text(), effects)
+  }
+
   io.write_stdout(summary + report.unpublished(known.notes + listed.notes + closed.notes)) catch e {
     fail Failure.write_failed("the tables were saved, but the report was lost: {e.unquoted()}")
   }

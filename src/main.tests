@@ -479,7 +479,19 @@ const high_tide_closures = """
 test "a closure includes the time that it's from, and excludes the one that it's until"
     with scenarios {
   with_tool(() => {
-    expect condense_closed(high_tide, high_tide_closures).exit_code == 0
+    expect condense_closed(high_tide, high_tide_closures) == CommandResult {
+      stdout: """
+        Condensed 8 sailings into 3 patterns, with 1 repeating interval and 5 single trips.
+        Closure c.csv:2 covers 3 sailings: 2 on Blu, 1 on Rossa.
+        Check 1 sailing that closures leave with no ride, first at s.csv:2.
+
+        The tables have no field for these notes, so the planner won't show them:
+        note: Acqua alta
+          MUR from 2027-01-09 09:15 until 2027-01-09 10:15
+
+        """,
+    }
+
     expect run_command("expand feed").stdout == """
       date,route,sailing,landing,arrival,departure,boarding
       2027-01-09,Blu,1,AIR,08:00,08:00,both
@@ -533,7 +545,15 @@ const night_tide_closures = """
 
 test "a closure is on a calendar date, and a waiting boat is judged twice" with scenarios {
   with_tool(() => {
-    expect condense_closed(night_tide, night_tide_closures).exit_code == 0
+    expect condense_closed(night_tide, night_tide_closures) == CommandResult {
+      stdout: """
+        Condensed 4 sailings into 4 patterns, with 0 repeating intervals and 4 single trips.
+        Read 2 sailings listed before 03:00 as after midnight, at the end of the listed day.
+        Closure c.csv:2 covers 3 sailings: 3 on Blu.
+
+        """,
+    }
+
     expect run_command("expand feed").stdout == """
       date,route,sailing,landing,arrival,departure,boarding
       2027-01-09,Blu,1,AIR,23:35,23:35,both
@@ -581,7 +601,28 @@ const fog_and_tide_closures = """
 
 test "where restrictions overlap, only what all of them allow is left" with scenarios {
   with_tool(() => {
-    expect condense_closed(fog_and_tide, fog_and_tide_closures).exit_code == 0
+    expect condense_closed(fog_and_tide, fog_and_tide_closures) == CommandResult {
+      stdout: """
+        Condensed 4 sailings into 4 patterns, with 0 repeating intervals and 4 single trips.
+        Closure c.csv:2 covers 2 sailings: 2 on Rossa.
+        Closure c.csv:3 covers 3 sailings: 1 on Arancio, 1 on Blu, 1 on Rossa.
+        Closure c.csv:4 covers 1 sailing: 1 on Blu.
+        Closure c.csv:5 covers 1 sailing: 1 on Blu.
+        Closure c.csv:6 covers 4 sailings: 1 on Arancio, 1 on Blu, 2 on Rossa.
+        Closure c.csv:7 covers 0 sailings.
+        Check 1 sailing that closures leave with no ride, first at s.csv:6.
+
+        The tables have no field for these notes, so the planner won't show them:
+        note: Acqua alta
+          2027-01-09 Blu 1 at OSP
+          SMA from 2027-01-09 08:00 until 2027-01-09 09:00
+          SMA from 2027-02-01 08:00 until 2027-02-01 09:00
+        note: Fog
+          Rossa at every landing from 2027-01-09 06:00 until 2027-01-09 12:00
+
+        """,
+    }
+
     expect run_command("expand feed").stdout == """
       date,route,sailing,landing,arrival,departure,boarding
       2027-01-09,Blu,1,AIR,08:00,08:00,both
@@ -644,18 +685,74 @@ test "the closures are read and protected like the other inputs" with scenarios 
   })
 }
 
-test "the closures' notes come after the list's, even if they cover nothing" with scenarios {
+test "in the hour that repeats, a closure covers just the boat that's there then" with scenarios {
+  list_text = """
+    date,route,sailing,landing,departure,boarding
+    2027-10-30,Blu,1,AIR,02:10+02:00,
+    2027-10-30,Blu,1,SMA,02:40+02:00,
+    2027-10-30,Blu,2,AIR,02:10+01:00,
+    2027-10-30,Blu,2,SMA,02:40+01:00,
+    """
+  closures_text = """
+    landing,from,until,boarding
+    AIR,2027-10-31 02:30+02:00,2027-10-31 02:15+01:00,drop-off
+    """
   with_tool(() => {
-    expect condense_closed(fog_and_tide, fog_and_tide_closures).stdout.ends_with("""
-      The tables have no field for these notes, so the planner won't show them:
-      note: Acqua alta
-        2027-01-09 Blu 1 at OSP
-        SMA from 2027-01-09 08:00 until 2027-01-09 09:00
-        SMA from 2027-02-01 08:00 until 2027-02-01 09:00
-      note: Fog
-        Rossa at every landing from 2027-01-09 06:00 until 2027-01-09 12:00
+    expect condense_closed(list_text, closures_text) == CommandResult {
+      stdout: """
+        Condensed 2 sailings into 2 patterns, with 0 repeating intervals and 2 single trips.
+        Read 2 sailings listed before 03:00 as after midnight, at the end of the listed day.
+        Closure c.csv:2 covers 1 sailing: 1 on Blu.
+        Check 1 sailing that closures leave with no ride, first at s.csv:4.
 
-      """)
+        """,
+    }
+  })
+}
+
+test "the lines about closures come last, and give the lowest line of a first call" with scenarios {
+  list_text = """
+    date,route,sailing,landing,departure,boarding,call
+    2027-01-10,Blu,7,SMA,00:55,,2
+    2027-01-10,Ávila,1,AIR,09:00,,1
+    2027-01-10,Blu,7,AIR,00:15,,1
+    2027-01-10,Ávila,1,SMA,09:40,,2
+    2027-01-09,Blu,7,AIR,23:15,,1
+    2027-01-09,Blu,7,SMA,23:55,,2
+    2027-01-09,arancio,1,AIR,08:00,,1
+    2027-01-09,arancio,1,SMA,08:40,,2
+    """
+  closures_text = "landing,from,until,boarding\n,2026-10-01 00:00,2027-04-01 00:00,pick-up"
+  with_tool(() => {
+    expect condense_closed(list_text, closures_text).stdout == """
+      Condensed 4 sailings into 3 patterns, with 0 repeating intervals and 4 single trips.
+      Read 1 sailing listed before 03:00 as after midnight, at the end of the listed day.
+      Check 1 sailing that may continue the evening before's under a new date, first at s.csv:4.
+      Closure c.csv:2 covers 4 sailings: 2 on Blu, 1 on arancio, 1 on Ávila.
+      Check 4 sailings that closures leave with no ride, first at s.csv:3.
+
+      """
+  })
+}
+
+test "those lines name both files as they were given, on one line" with scenarios {
+  (given, shown) = each(("./lists/./my ", "./lists/./my "), ("a\n", "a "))
+  with_tool(() => {
+    write_file("landings.csv", closable_landings)
+    write_file(given.replace("./", "") + "s.csv", high_tide)
+    write_file(given.replace("./", "") + "c.csv", high_tide_closures)
+    lines = run_command(condensing("'{given}s.csv'", "--closures '{given}c.csv'")).stdout.lines()
+    expect lines[1].starts_with("Closure {shown}c.csv:2 covers")
+    expect lines[2].ends_with("no ride, first at {shown}s.csv:2.")
+  })
+}
+
+test "a closure that's over before a waiting boat leaves doesn't cover it" with scenarios {
+  closures_text = "landing,from,until,boarding\nMUR,2027-01-09 23:56,2027-01-10 00:05,neither"
+  with_tool(() => {
+    expect condense_closed(night_tide, closures_text).stdout.ends_with("covers 0 sailings.\n")
+    tables = read_tables()
+    expect run_command(condensing("s.csv")).exit_code == 0 and read_tables() == tables
   })
 }
 

@@ -1,6 +1,8 @@
 // Tells the operator what was done, and what the planner won't be told.
 import printf
 import ./clock { DayStart }
+import ./closing { Effects }
+import ./closures { Closure }
 import ./listing { Listing }
 import ./sheet { Note }
 import ./timetable { Schedule }
@@ -27,6 +29,28 @@ pub fn summary(file: Str, listed: Listing, schedules: [Schedule], day_start: Day
   }
 
   text
+}
+
+// A line for each closure. `file` is the name of their file.
+pub fn coverage(file: Str, closures: [Closure], effects: Effects) -> Text {
+  var text = ""
+  for at, closure in closures {
+    by_route = effects.covered[at].entry_list().sorted_by(route => route.key)
+    total = by_route.sum(route => route.value)
+    counts = by_route.map(route => "{route.value.with_commas()} on {printable(route.key)}")
+    text += "Closure {printable(file)}:{closure.line} covers {total.with_noun("sailing", "sailings")}"
+    text += if counts.is_empty() { ".\n" } else { ": {counts.join(", ")}.\n" }
+  }
+
+  text
+}
+
+// The warning, if any, about boats that the operator may want to keep in. `file` is the list's
+// name.
+pub fn lost_rides(file: Str, effects: Effects) -> Text {
+  line = effects.no_ride_lines.min() else return ""
+  count = effects.no_ride_lines.size.with_noun("sailing", "sailings")
+  "Check {count} that closures leave with no ride, first at {printable(file)}:{line}.\n"
 }
 
 // Gives each note once, and under it every place where it was written.
