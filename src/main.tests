@@ -816,12 +816,15 @@ type MoreBoats = List<Boat> where it.size <= 7
 // One row of the list, with the line that `expand` should print for it, less its sailing's number.
 data ModelRow {
   sailing: Text,
+  route: Text,
   namesake: Text,  // the sailing that would have its route and label on the date before
   call: Int,
   is_last: Bool,
   stop: Stop,
   arrival: Text,  // both times are as written
   departure: Text,
+  arrives_at: Int,  // both are in minutes from 00:00 on the first date
+  leaves_at: Int,
   cells: Text,
   expanded: Text,
 }
@@ -834,10 +837,15 @@ fn Stop.written(self, minute: Int) -> Text {
   two_days_clock(if @wraps_at_midnight { minute % (24 * 60) } else { minute })
 }
 
-fn Stop.boarding_word(self) -> Str {
-  words = [["neither", "drop-off"], ["pick-up", "both"]]
-  words[Int(@pier.picks_up and not @bars_pick_up)][Int(@pier.drops_off and not @bars_drop_off)]
+fn Stop.picks_up(self) -> Bool { @pier.picks_up and not @bars_pick_up }
+
+fn Stop.drops_off(self) -> Bool { @pier.drops_off and not @bars_drop_off }
+
+fn model_word(picks_up: Bool, drops_off: Bool) -> Str {
+  [["neither", "drop-off"], ["pick-up", "both"]][Int(picks_up)][Int(drops_off)]
 }
+
+fn Stop.boarding_word(self) -> Str { model_word(@picks_up(), @drops_off()) }
 
 fn Boat.rows(self, day: Int, label: Str) -> List<ModelRow> {
   date = model_date(day)
@@ -852,12 +860,15 @@ fn Boat.rows(self, day: Int, label: Str) -> List<ModelRow> {
     times = "{two_days_clock(arrival)},{two_days_clock(departure)}"
     rows.push(ModelRow {
       sailing: "{date} {route} {label}",
+      route,
       namesake: "{model_date(day - 1)} {route} {label}",
       call,
       is_last: call == @more.size + 1,
       stop,
       arrival: stop.written(arrival),
       departure: stop.written(departure),
+      arrives_at: day * 24 * 60 + arrival,
+      leaves_at: day * 24 * 60 + departure,
       cells: "{date},{route},{label},{stop.pier.name},{arrival_cell},{stop.written(departure)},{asked}",
       expanded: "{date},{route},{stop.pier.name},{times},{stop.boarding_word()}",
     })
@@ -972,5 +983,133 @@ test "any list comes back from its tables, and its notes and doubtful boats are 
     expect reported_notes(condensed.stdout).sorted() == model_notes(rows).sorted()
     expect expanded_sailings(run_command("expand feed").stdout).sorted()
       == listed.map(calls => calls.map(row => row.expanded)).sorted()
+  })
+}
+
+// A minute at which one of the rows' boats arrives or leaves, or the one before or after it.
+data Edge { row: u8, is_arrival: Bool, shift: Choice }
+
+fn Edge.minute(self, rows: [ModelRow]) -> Int {
+  row = rows[Int(@row) % rows.size]
+  (if @is_arrival { row.arrives_at } else { row.leaves_at }) + @shift - 1
+}
+
+// A closure for any list. If it has a route, that's the route of the row that it counts to.
+data Tide { pier: Pier?, route_of: u8?, edges: (Edge, Edge), picks_up: Bool, drops_off: Bool }
+
+type Tides = List<Tide> where it.size <= 4
+
+// A blank landing or route stands for all.
+data ModelClosure { landing: Text, route: Text, from: Int, until: Int, tide: Tide }
+
+fn Tide.closure(self, rows: [ModelRow]) -> ModelClosure {
+  (one, other) = (@edges.0.minute(rows), @edges.1.minute(rows))
+  ModelClosure {
+    landing: if @pier is some(pier) { pier.name } else { "" },
+    route: if @route_of is some(at) { rows[Int(at) % rows.size].route } else { "" },
+    from: min(one, other),
+    until: max(one, other) + Int(one == other),
+    tide: self,
+  }
+}
+
+fn ModelClosure.has(self, row: ModelRow, minute: Int) -> Bool {
+  (@landing == "" or @landing == row.stop.pier.name)
+    and (@route == "" or @route == row.route)
+    and @from <= minute < @until
+}
+
+fn model_closures(all: [ModelClosure]) -> Text {
+  var text = "landing,route,from,until,boarding"
+  for closure in all {
+    times = [closure.from, closure.until].map(minute => {
+      "{model_date(minute / (24 * 60))} {two_days_clock(minute % (24 * 60))}"
+    })
+
+    word = model_word(closure.tide.picks_up, closure.tide.drops_off)
+    text += "\n{closure.landing},{closure.route},{times.join(",")},{word}"
+  }
+
+  text
+}
+
+// The row as the operator would retype it.
+fn ModelRow.retyped(self, all: [ModelClosure]) -> ModelRow {
+  var stop = @stop
+  for closure in all {
+    if closure.has(self, @arrives_at) and not closure.tide.drops_off { stop.bars_drop_off = true }
+    if closure.has(self, @leaves_at) and not closure.tide.picks_up { stop.bars_pick_up = true }
+  }
+
+  ModelRow { ..self, stop, cells: "{@cells.cut_last(',').0},{stop.boarding_word()}" }
+}
+
+fn model_count(count: Int) -> Text {
+  if count == 1 { "1 sailing" } else { "{count} sailings" }
+}
+
+fn model_coverage(line: Int, closure: ModelClosure, listed: [List<ModelRow>]) -> Text {
+  covered = listed.filter(calls => {
+    calls.any(row => closure.has(row, row.arrives_at) or closure.has(row, row.leaves_at))
+  })
+
+  counts = ["Blu", "Rossa"].filter_map(route => {
+    count = covered.count(calls => calls[0].route == route)
+    if count > 0 { some("{count} on {route}") } else { none }
+  })
+
+  ending = if covered.is_empty() { "." } else { ": {counts.join(", ")}." }
+  "Closure c.csv:{line} covers {model_count(covered.size)}{ending}"
+}
+
+fn model_has_ride(rows: [ModelRow], sailing: Str) -> Bool {
+  calls = rows.filter(row => row.sailing == sailing)
+  calls.any(
+    on => calls.any(off => on.call < off.call and on.stop.picks_up() and off.stop.drops_off())
+  )
+}
+
+fn model_lost_rides(rows: [ModelRow], retyped: [ModelRow]) -> List<Text> {
+  var lines = List<Int>()
+  for at, row in rows {
+    if row.call == 0
+        and model_has_ride(rows, row.sailing)
+        and not model_has_ride(retyped, row.sailing) {
+      lines.push(at + 2)
+    }
+  }
+
+  if lines.is_empty() { return [] }
+  [
+    "Check {model_count(lines.size)} that closures leave with no ride, first at list.csv:{lines[0]}.",
+  ]
+}
+
+fn opening_lines(printed: Str) -> List<Text> {
+  printed.cut_text("\n\n").0.lines().map(line => Text(line))
+}
+
+test "any closures give the tables of the retyped list, and the report says what they did" (
+  one: Boat,
+  others: MoreBoats,
+  tides: Tides,
+) with scenarios {
+  listed = model_sailings(others + [one])
+  rows = listed.flat_map(calls => calls).sorted_by(row => row.stop.place_in_file)
+  all = tides.map(tide => tide.closure(rows))
+  retyped = rows.map(row => row.retyped(all))
+  with_tool(() => {
+    write_file("landings.csv", piers_text)
+    write_file("list.csv", model_list(retyped, numbers_calls: true))
+    var expected = opening_lines(run_command(condensing("list.csv")).stdout)
+    tables = read_tables()
+    for at, closure in all { expected.push(model_coverage(at + 2, closure, listed)) }
+
+    write_file("list.csv", model_list(rows, numbers_calls: true))
+    write_file("c.csv", model_closures(all))
+    condensed = run_command(condensing("list.csv", "--closures c.csv"))
+    expect condensed.exit_code == 0 and condensed.stderr == ""
+    expect read_tables() == tables
+    expect opening_lines(condensed.stdout) == expected + model_lost_rides(rows, retyped)
   })
 }
