@@ -98,7 +98,7 @@ pub fn WrittenTime.near(self, neighbor: ClockMinute) -> WrittenTime {
 pub spec fn is_in_proved_years(day: Day) -> Bool { -719_162 <= day <= 2_932_530 }
 
 // The moment that a planner takes a minute of a service day to be.
-spec fn moment_of(local_zone: Zone, day: Day, minute: Int) -> Moment {
+pub spec fn moment_of(local_zone: Zone, day: Day, minute: Int) -> Moment {
   (origin(local_zone, day) else Moment.epoch()) + 1m * minute
 }
 

@@ -74,22 +74,40 @@ fn condense(file: cli.File, options: Condense) {
       and clock.parse_minute(options.day_starts) == day_start
   }
 
+  claim before closures.read(source, _, _, local_zone) {
+    options.closures is some(named)
+      and is_text_of(source, named.path())
+      and (last tzdata.load returned some(loaded) and identical(local_zone, loaded))
+  }
+
   // Nothing is saved until its text has been expanded and found to hold exactly that list's
-  // sailings.
+  // sailings, less what any closures forbid.
   claim before feed_folder.save(folder, feed) {
     folder == options.out.path()
       and last listing.read returned listed
       and expansion.expand(feed) returns found
-      and found == listed.sailings
+      and if options.closures is none {
+        is_permutation(found, listed.sailings)
+      } else {
+        last closures.read(_, _, _, local_zone) returned closed
+          and is_permutation(
+            found,
+            closing.all_retyped(listed.sailings, closed.in_file, local_zone),
+          )
+      }
   }
 
-  // A run that succeeds has saved the tables, and reported the notes of both files.
+  // A run that succeeds has saved the tables, and reported the notes of every file.
   claim if succeeds {
     feed_folder.save returned _
       and last landings.read returned known
       and last listing.read returned listed
       and last report.unpublished(notes) returned text
-      and notes == known.notes + listed.notes
+      and (if options.closures is none {
+        notes == known.notes + listed.notes
+      } else {
+        last closures.read returned closed and notes == known.notes + listed.notes + closed.notes
+      })
       and io.printed() is some(out)
       and out.ends_with(text)
   }
