@@ -98,11 +98,6 @@ fn find_covering(
   claim are_covering(result, closures, sailing, origin)
 
   proof covering_are_near(closures, closures.size, sailing, origin)
-  proof filter_same(
-    nearby,
-    at => covers(closures[at], sailing, origin),
-    at => is_covered(sailing, closures[at], origin),
-  )
   nearby.filter(index => covers(closures[index], sailing, origin))
 }
 

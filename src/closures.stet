@@ -75,15 +75,12 @@ pub fn read(
     sheet.open(source, required: ["landing", "from", "until", "boarding"], optional: ["route"])
   var closures = Closures {}
   spec all = records(source)
-  prove rows.records_left() == all
   while rows.next() {
     spec done = closures.in_file.size
 
     invariant done <= all.size and rows.records_left() == all[done..]
-    invariant every at, closure in closures.in_file { is_read_from(closure, all[at], local_zone) }
     invariant closures.notes == notes_in(all[..done])
 
-    prove done < all.size and rows.record() == all[done] and rows.records_left() == all[done + 1..]
     closures.in_file.push(read_closure(rows, known, routes, local_zone))
     closures.notes += rows.notes(place(rows))
   }

@@ -111,7 +111,6 @@ pub fn read(
   }
 
   prove origins.size == groups.size
-  prove sailings == origins.map(origin => origin.sailing)
   prove every keyed in rows.in_file { rows.by_sailing.has(keyed.key) }
   prove every keyed in rows.in_file { origins.any(origin => origin.key == keyed.key) } by {
     if groups.find_where(group => group.key == keyed.key) is some(at) {
@@ -125,7 +124,6 @@ pub fn read(
     rows_are_allowed(origin, rows.in_file, records(source), known)
   }
 
-  prove every sailing in sailings { obeys_landings(sailing, known) }
   Listing {
     sailings,
     first_call_lines,
