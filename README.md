@@ -17,7 +17,7 @@ The exit code is 1 for a mistake in the data, 2 for a wrong option or a file tha
 3 if output couldn't be written.
 
 ## The input
-Both files are UTF-8 CSV, with commas or semicolons. The first row names the columns, in any order.
+The files are UTF-8 CSV, with commas or semicolons. The first row names the columns, in any order.
 Any column that isn't listed here, such as `note`, is reported and not published.
 
 **Landings** have `landing` (an id), `name`, `latitude`, `longitude` and `boarding`. That is `both`
@@ -52,10 +52,37 @@ afternoon or evening before. It's published as listed, and the report asks you t
 
     Check 2 sailings that may continue the evening before's under a new date, first at s.csv:4.
 
+## Closures
+To close landings for a tide or fog without retyping the list, add `--closures FILE`:
+
+    landing,from,until,boarding,note
+    MUR,2027-01-09 09:15,2027-01-09 10:15,neither,Acqua alta
+
+| Column | Holds |
+|-|-|
+| `landing` | A landing's id, or blank for every landing. |
+| `from`, `until` | A calendar date and a local time from 00:00 to 23:59. `from` is included, and `until` isn't. |
+| `boarding` | What's still allowed: `drop-off`, `pick-up`, `neither`, or `both` for a warning alone. |
+| `route` (optional) | A route in the list, or blank for all. |
+
+**These dates are the calendar's, as in a tide forecast,** whatever `--day-starts` is. So a boat
+that's listed on 2027-01-09 at 00:25 or 24:25 calls at `2027-01-10 00:25`. In the hour that repeats,
+a time needs its offset, as in the list.
+
+Getting off is judged at a call's arrival, and boarding at its departure. Closures only take away:
+where restrictions overlap, what all of them allow is left. The tables are those that you'd get by
+typing the result into the list, and `expand` shows it.
+
+The report counts the sailings that arrive or leave within each closure, even if nothing changes. If
+nobody can any longer board a sailing and get off later, it's still published, with a warning:
+
+    Closure c.csv:2 covers 3 sailings: 2 on Blu, 1 on Rossa.
+    Check 1 sailing that closures leave with no ride, first at s.csv:2.
+
 ## How sure it is
 The proofs rely on what Stet's libraries claim about CSV, dates and time zones.
 
-**Proved,** of any two files that are accepted, starting from their cells:
+**Proved,** of any list and landings that are accepted, from their cells and before any closures:
 - Each row of the list becomes exactly one call of exactly one sailing, and there are no other calls
   or sailings. A sailing has its rows' date and route, and calls at their landings in the order of
   the rows, or of the `call` column.
@@ -66,6 +93,14 @@ The proofs rely on what Stet's libraries claim about CSV, dates and time zones.
 - Each landing has the restriction in its row. Each call has its own row's, or its landing's if
   that's blank, and never allows more than the landing does.
 
+**Proved,** of any closures that are accepted:
+- Each row is one closure, with that row's landing, route and restriction. It begins and ends when
+  the local clocks read what the row says, with the same limits as for the list's times.
+- Nobody is told to board or get off where and when a closure forbids it, and nothing else is taken
+  away. No boat is added, dropped or moved, and no restriction is lifted.
+- The sailings that each closure covers on each route are counted exactly, and so are those that are
+  left with no ride. Putting that into the report's lines, with their line numbers, is only tested.
+
 **Proved,** for the patterns, intervals and calendars, before they're written as text:
 - At every minute of every day, a pattern has exactly as many boats as were listed with its route,
   landings, running times and boarding restrictions, and every sailing has a pattern. So no interval
@@ -73,16 +108,17 @@ The proofs rely on what Stet's libraries claim about CSV, dates and time zones.
 - A calendar runs on exactly the days that it was derived from, and its weekdays are the dates' own.
 
 **Checked on every run:** before the tables are saved, separate code expands their text and compares
-it with the sailings that were read. If they differ, nothing is saved. It's proved that no save gets
-past this check, and that it's made against the list in the file that you named, read with your
-landings, `--timezone` and `--day-starts`. The code that writes the text and the code that expands
-it are only tested. So is all that the check doesn't compare: the agency and its time zone, the
-landings' names and places, and the name that's shown for a route.
+it with the sailings that were read, less what the closures forbid. If they differ, nothing is saved.
+It's proved that no save gets past this check, and that it's made against the list and any closures
+in the files that you named, read with your landings, `--timezone` and `--day-starts`. The code that
+writes the text and the code that expands it are only tested. So is all that the check doesn't
+compare: the agency and its time zone, the landings' names and places, and the name that's shown for
+a route.
 
 **Proved** of the command:
 - A run of `condense` that succeeds has replaced `--out`, with as many files as there are tables.
   That each file gets its own table's name and text is only tested.
-- Such a run has printed every note in either file, with each place where it was written. Ordinary
+- Such a run has printed every note in its inputs, with each place where it was written. Ordinary
   text is printed unchanged. Just how a note with line breaks or control characters is shown is only
   tested.
 - Saving `--out` is the only way that it changes a file, and it first finds that folder missing or
@@ -91,6 +127,8 @@ landings' names and places, and the name that's shown for a route.
 **Only tested:**
 - That a valid list is accepted, and that a mistake is reported on the right line. A test condenses
   and expands generated lists, and compares their sailings, notes and warning with a model's.
+- That valid closures are accepted and mistakes in them refused, and that the tables are byte for
+  byte those of the retyped list. A test compares the two for generated lists and closures.
 - Choosing between commas and semicolons.
 - The warning about sailings that may continue the evening before's, and the refusal of call numbers
   that carry on.
@@ -101,4 +139,6 @@ landings' names and places, and the name that's shown for a route.
 - That the tables get the permissions of any new file.
 
 test/whole_year.py also expands a year of 265,000 sailings (2.1 million rows) with its own code.
-Condensing those takes 2 to 4 seconds and 500 MB. No real planner has been tried on the tables.
+Condensing those takes 2 to 4 seconds and 500 MB. test/closed_year.py gives a year of 80,000 sailings
+2,000 closures, which take it from 0.8 to 1 second. If all 2,000 last for months, it takes 3.
+No real planner has been tried on the tables.
