@@ -10,6 +10,10 @@
   The report counts the sailings that were read as after midnight.
 - **Is a sailing's number part of the sailing?** It's taken as only a way to tell which rows belong
   together. A repeating interval has no field for each boat's number, so numbers aren't published.
+- **Does a landing's `request` mark apply where a call is restricted?** The ticket doesn't say, but
+  codes 2 and 3 tell passengers that they may board or get off, which rules 4 and 10 forbid there.
+  So whatever a landing, a row or a closure forbids keeps code 1. A marked landing that only allows
+  drop-offs has 1 and 3.
 
 ## Rules that must always hold
 1. Expanding the tables gives exactly the sailings that I listed, to the minute: none lost, none
@@ -30,6 +34,9 @@
 11. A closure never adds, drops or moves a boat, lifts a restriction, or changes a call outside it.
 12. With closures, the tables are byte for byte those that I'd get by typing the resulting
     restrictions into the list.
+13. Marking a landing as served on request never adds, drops or moves a boat, lifts a restriction,
+    or changes a call at another landing.
+14. With no landing marked, the tables are byte for byte those that I'd get with no `request` column.
 
 ## Other rules
 - An interval has at least three boats. The shortest headways are taken first, a day at a time, and
@@ -45,6 +52,10 @@
   more than its landing's.
 - A file's header alone decides its separator. Tabs and bars (|) work too.
 - The `boarding` column has to be there even if it's blank, so that a misspelled one is noticed.
+- A landing's `request` is `yes`, `no` or blank, in any capitals. Anything else is a mistake, even
+  at a landing where no boat calls. In the list and the closures, that column is a note.
+- At a marked landing, boarding that's allowed has `pickup_type` 2, and getting off that's allowed
+  has `drop_off_type` 3, also at a sailing's first and last calls. The report doesn't mention marks.
 - Times are whole minutes from 00:00 to 47:59. Within a sailing, a time under 24:00 that's more
   than twelve hours before the one beside it, by the clock, is after midnight.
 - A date is always the service day, and never changes within a sailing. Rows with different dates
@@ -83,6 +94,8 @@
   may run under another account.
 - `expand` numbers each day's sailings from 1, writes times after midnight as 24:00 and later, and
   has no notes. To condense its list again, use the same `--day-starts` and `--timezone`.
+- `expand` takes 0, 2 and 3 as allowed, in `pickup_type` or `drop_off_type`, and refuses any code
+  but 0 to 3. Its list doesn't show the marks, which come back from the landings file.
 - `expand` needs all eight tables, and refuses what it can't list exactly, such as an interval
   without exact times. It doesn't validate tables that were edited: two calls with one number, or
   times that go backwards, are printed as they are.
