@@ -153,8 +153,8 @@ fn read_stop_times(feed: Feed, edit trips: Map<Text, Trip>) {
       arrival: read_minute(rows, "arrival_time"),
       departure: read_minute(rows, "departure_time"),
       boarding: Boarding {
-        picks_up: not read_flag(rows, "pickup_type"),
-        drops_off: not read_flag(rows, "drop_off_type"),
+        picks_up: read_is_allowed(rows, "pickup_type"),
+        drops_off: read_is_allowed(rows, "drop_off_type"),
       },
     })
   }
@@ -187,6 +187,15 @@ fn read_headway(row: Sheet) -> Minute {
   }
 
   fail row.bad_cell("headway_secs", "isn't a whole number of minutes, under 100 hours")
+}
+
+// With 2 a passenger has to phone ahead, and with 3 to ask the crew.
+fn read_is_allowed(row: Sheet, column: Str) -> Bool {
+  match row.cell(column) {
+    "0" | "2" | "3" => true
+    "1" => false
+    else => fail row.bad_cell(column, "isn't 0, 1, 2 or 3")
+  }
 }
 
 fn read_flag(row: Sheet, column: Str) -> Bool {

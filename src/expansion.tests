@@ -44,8 +44,6 @@ test "what can't be expanded exactly is refused" {
     == "frequencies.txt:2: end_time \"08:00:00\" isn't after the start"
   expect problem_after(:stop_times, "08:30:00", "08:30:30")
     == "stop_times.txt:3: arrival_time \"08:30:30\" isn't a whole minute"
-  expect problem_after(:stop_times, "2,1,0", "2,3,0")
-    == "stop_times.txt:3: pickup_type \"3\" isn't 0 or 1"
   expect problem_after(:calendar, "20270104", "20270230")
     == "calendar.txt:2: start_date \"20270230\" isn't a date such as 20270717"
   expect problem_after(:calendar_dates, "20270115,1", "20270115,3")
@@ -55,6 +53,28 @@ test "what can't be expanded exactly is refused" {
   text = each("08:30", "08:60:00", "08:29:60", "8:3:00")
   expect problem_after(:stop_times, "08:30:00", text)
     == "stop_times.txt:3: arrival_time \"{text}\" isn't a time such as 08:05:00"
+}
+
+test "boarding or getting off on request is allowed" {
+  (pickup, drop_off) = (each("2", "3"), each("2", "3"))
+  expect expand(edited(:stop_times, "AIR,1,0,1", "AIR,1,{pickup},1")) == sample_sailings()
+  expect expand(edited(:stop_times, "MUR,2,1,0", "MUR,2,1,{drop_off}")) == sample_sailings()
+}
+
+test "any other code for boarding or getting off is refused" {
+  code = each("4", "-1", "02", "23", "", "yes")
+  expect problem_after(:stop_times, "2,1,0", "2,{code},0")
+    == "stop_times.txt:3: pickup_type \"{code}\" isn't 0, 1, 2 or 3"
+  expect problem_after(:stop_times, "2,1,0", "2,1,{code}")
+    == "stop_times.txt:3: drop_off_type \"{code}\" isn't 0, 1, 2 or 3"
+}
+
+test "a weekday or exact_times is only 0 or 1" {
+  code = each("2", "3")
+  expect problem_after(:calendar, "S1,1", "S1,{code}")
+    == "calendar.txt:2: monday \"{code}\" isn't 0 or 1"
+  expect problem_after(:frequencies, "1200,1", "1200,{code}")
+    == "frequencies.txt:2: exact_times \"{code}\" isn't 0 or 1"
 }
 
 test "tables that don't agree are refused" {

@@ -756,6 +756,63 @@ test "a closure that's over before a waiting boat leaves doesn't cover it" with 
   })
 }
 
+const certosa_stop_times = """
+  trip_id,arrival_time,departure_time,stop_id,stop_sequence,pickup_type,drop_off_type
+  P1-1,08:00:00,08:00:00,AIR,1,3,2
+  P1-1,08:35:00,08:35:00,CER,2,2,3
+  P1-1,08:55:00,08:55:00,SMA,3,0,0
+  """
+
+// Saves the tables of one boat by hand, and expands them.
+fn expand_written(stop_times: Str) -> CommandResult {
+  write_file(
+    "feed/agency.txt",
+    """
+      agency_id,agency_name,agency_url,agency_timezone
+      1,Laguna,https://laguna.example,Europe/Rome
+      """,
+  )
+  write_file(
+    "feed/stops.txt",
+    """
+      stop_id,stop_name,stop_lat,stop_lon
+      AIR,Aeroporto,45.5010,12.3383
+      CER,Certosa,45.4340,12.3680
+      SMA,San Marco,45.4327,12.3388
+      """,
+  )
+  write_file("feed/routes.txt", "route_id,agency_id,route_short_name,route_type\nBlu,1,Blu,4")
+  write_file("feed/trips.txt", "route_id,service_id,trip_id\nBlu,S1,P1-1")
+  write_file("feed/stop_times.txt", stop_times)
+  write_file("feed/frequencies.txt", "trip_id,start_time,end_time,headway_secs,exact_times")
+  write_file(
+    "feed/calendar.txt",
+    """
+      service_id,monday,tuesday,wednesday,thursday,friday,saturday,sunday,start_date,end_date
+      S1,1,0,0,0,0,0,0,20270111,20270111
+      """,
+  )
+  write_file("feed/calendar_dates.txt", "service_id,date,exception_type")
+  run_command("expand feed")
+}
+
+test "expand takes 2 or 3 in either column as allowed, and refuses 4" with scenarios {
+  with_tool(() => {
+    expect expand_written(certosa_stop_times) == CommandResult {
+      stdout: """
+        date,route,sailing,landing,arrival,departure,boarding
+        2027-01-11,Blu,1,AIR,08:00,08:00,both
+        2027-01-11,Blu,1,CER,08:35,08:35,both
+        2027-01-11,Blu,1,SMA,08:55,08:55,both
+
+        """,
+    }
+
+    expect expand_written(certosa_stop_times.replace("1,3,2", "1,0,0").replace("3,0,0", "3,4,0"))
+      == refusal(1, "stop_times.txt:4: pickup_type \"4\" isn't 0, 1, 2 or 3")
+  })
+}
+
 // A model of the whole command. It writes a list in the ways that an operator might, and knows what
 // the list means without the program's help. There are few values, so that boats often coincide.
 type Choice = Int where 0 <= it <= 2
