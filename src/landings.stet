@@ -3,13 +3,19 @@ import ./sailings { Boarding, drop_off_only, pick_up_only, unrestricted }
 import ./sheet { Note, Record, Sheet, Source }
 
 // The coordinates are kept as text, so that the planner gets the digits that were given.
-pub data Landing { name: Text, latitude: Text, longitude: Text, boarding: Boarding }
+pub data Landing {
+  name: Text,
+  latitude: Text,
+  longitude: Text,
+  boarding: Boarding,
+  is_on_request: Bool,  // a boat only comes alongside if somebody has asked
+}
 
 pub data Landings { by_id: Map<Text, Landing>, notes: List<Note> }
 
 // The rows of a landings file. Only these columns reach the tables.
 pub spec fn records(source: Source) -> [Record] {
-  sheet.records(source, ["landing", "name", "latitude", "longitude", "boarding"])
+  sheet.records(source, ["landing", "name", "latitude", "longitude", "boarding", "request"])
 }
 
 spec fn is_read_from(by_id: Map<Text, Landing>, row: Record) -> Bool {
@@ -44,7 +50,11 @@ pub fn read(source: Source) -> Landings {
 
   // The boarding column has to be there even if it's blank, or a misspelled one would be taken for
   // notes, and its restrictions lost.
-  var rows = sheet.open(source, ["landing", "name", "latitude", "longitude", "boarding"])
+  var rows = sheet.open(
+    source,
+    required: ["landing", "name", "latitude", "longitude", "boarding"],
+    optional: ["request"],
+  )
   var landings = Landings { by_id: Map(), notes: [] }
   spec all = records(source)
   prove rows.records_left() == all
@@ -63,6 +73,7 @@ pub fn read(source: Source) -> Landings {
       latitude: read_degrees(rows, "latitude", 90),
       longitude: read_degrees(rows, "longitude", 180),
       boarding: read_boarding(rows) else unrestricted,
+      is_on_request: read_request(rows),
     }
 
     landings.notes += rows.notes("landing {id}")
@@ -81,6 +92,14 @@ fn read_degrees(row: Sheet, column: Str, limit: Int) -> Text {
 
 fn is_digits(text: Str) -> Bool {
   not text.is_empty() and text.bytes.all(byte => byte.is_digit())
+}
+
+fn read_request(row: Sheet) -> Bool {
+  match row.cell("request").lower_ascii()[..] {
+    "yes" => true
+    "no" | "" => false
+    else => fail row.bad_cell("request", "isn't yes or no")
+  }
 }
 
 // Reads a row's boarding column, or returns none if it's blank.

@@ -15,9 +15,24 @@ test "a landing has a place, a restriction and perhaps a note" {
   expect landings.by_id == Map.of_pairs([
     (
       "MUR",
-      Landing { name: "Murano", latitude: "45.4520", longitude: "12.35", boarding: drop_off_only },
+      Landing {
+        name: "Murano",
+        latitude: "45.4520",
+        longitude: "12.35",
+        boarding: drop_off_only,
+        is_on_request: false,
+      },
     ),
-    ("X", Landing { name: "Pole", latitude: "-90", longitude: "180", boarding: unrestricted }),
+    (
+      "X",
+      Landing {
+        name: "Pole",
+        latitude: "-90",
+        longitude: "180",
+        boarding: unrestricted,
+        is_on_request: false,
+      },
+    ),
   ])
   expect landings.notes == [Note { column: "note", text: "Steep steps", place: "landing MUR" }]
 }
@@ -51,4 +66,31 @@ test "a repeated landing and an unknown restriction are refused" {
   expect problem_in("A,A,0,0,,\nA,B,0,0,,") == "landings.csv:3: landing \"A\" is listed twice"
   expect problem_in("A,A,0,0,dropoff,")
     == "landings.csv:2: boarding \"dropoff\" isn't both, drop-off, pick-up or neither"
+}
+
+fn read_with_request(cell: Str) -> Landings {
+  read(Source {
+    name: "landings.csv",
+    text: "landing,name,latitude,longitude,boarding,Request\nA,A,0,0,,{cell}",
+  })
+}
+
+test "yes marks a landing, no or a blank doesn't, and neither is a note" {
+  (cell, is_marked) = each(
+    ("yes", true),
+    ("YES", true),
+    (" Yes ", true),
+    ("no", false),
+    ("NO", false),
+    ("", false),
+    (" ", false),
+  )
+  landings = read_with_request(cell)
+  expect landings.by_id.values()[0].is_on_request == is_marked
+  expect landings.notes.is_empty()
+}
+
+test "any other request is refused" {
+  cell = each("y", "sì", "1", "true", "yes please", "none")
+  expect read_with_request(cell) fails sheet.Problem { line: some(2), .. }
 }

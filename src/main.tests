@@ -756,6 +756,43 @@ test "a closure that's over before a waiting boat leaves doesn't cover it" with 
   })
 }
 
+const certosa_landings = """
+  landing,name,latitude,longitude,boarding,request
+  AIR,Aeroporto,45.5010,12.3383,,
+  CER,Certosa,45.4340,12.3680,,yes
+  SMA,San Marco,45.4327,12.3388,,no
+  """
+
+const certosa_boats = """
+  date,route,sailing,landing,departure,boarding
+  2027-01-11,Blu,1,AIR,08:00,
+  2027-01-11,Blu,1,CER,08:35,
+  2027-01-11,Blu,1,SMA,08:55,
+  2027-01-11,Blu,2,AIR,08:30,
+  2027-01-11,Blu,2,CER,09:05,
+  2027-01-11,Blu,2,SMA,09:25,
+  2027-01-11,Blu,3,AIR,09:00,
+  2027-01-11,Blu,3,CER,09:35,
+  2027-01-11,Blu,3,SMA,09:55,
+  """
+
+// Saves landings as landings.csv and a list as s.csv, and condenses them.
+fn condense_at(landings_csv: Str, list_text: Str, more: Str = "") -> CommandResult {
+  write_file("landings.csv", landings_csv)
+  write_file("s.csv", list_text)
+  run_command(condensing("s.csv", more))
+}
+
+test "a mistaken request is given with its line, and leaves the old tables" with scenarios {
+  with_tool(() => {
+    expect run_command(condensing("day.csv")).exit_code == 0
+    before = read_tables()
+    expect condense_at(certosa_landings + "\nBAC,Bacini,45.4410,12.3600,,at night", certosa_boats)
+      == refusal(1, "landings.csv:5: request \"at night\" isn't yes or no")
+    expect read_tables() == before
+  })
+}
+
 const certosa_stop_times = """
   trip_id,arrival_time,departure_time,stop_id,stop_sequence,pickup_type,drop_off_type
   P1-1,08:00:00,08:00:00,AIR,1,3,2

@@ -13,7 +13,13 @@ pub fn known_landings() -> Map<Text, Landing> {
   Map.of(["AIR", "MUR", "LIDO"], id => {
     (
       Text(id),
-      Landing { name: "Pontile {id}", latitude: "45.5", longitude: "12.3", boarding: unrestricted },
+      Landing {
+        name: "Pontile {id}",
+        latitude: "45.5",
+        longitude: "12.3",
+        boarding: unrestricted,
+        is_on_request: false,
+      },
     )
   })
 }
