@@ -73,7 +73,7 @@ pub fn write(operator: Operator, known: Map<Text, Landing>, schedules: [Schedule
   // GTFS has no table of patterns, so a trip's id says which one it follows.
   for pattern_index, schedule in schedules {
     for trip_index, trip in schedule.trips.sorted_by(trip => trip.run.first()) {
-      out.add_trip("P{pattern_index + 1}-{trip_index + 1}", schedule.pattern, trip)
+      out.add_trip("P{pattern_index + 1}-{trip_index + 1}", schedule.pattern, trip, known)
     }
   }
 
@@ -87,23 +87,43 @@ fn FeedWriter.add_row(edit self, kind: Table, cells: [Text]) {
   writer.write_row(cells)
 }
 
-fn FeedWriter.add_trip(edit self, id: Str, pattern: Pattern, trip: Trip) {
+fn FeedWriter.add_trip(
+  edit self,
+  id: Str,
+  pattern: Pattern,
+  trip: Trip,
+  known: Map<Text, Landing>,
+) {
   service_id = @service_id(trip.calendar)
   @add_row(:trips, [pattern.route, service_id, id])
   start = trip.run.first()
   for index, call in pattern.calls {
+    landing = known.get(call.landing) else panic("every call is at a known landing")
     @add_row(:stop_times, [
       id,
       time_text(start + call.arrival),
       time_text(start + call.departure),
       call.landing,
       "{index + 1}",
-      if call.boarding.picks_up { "0" } else { "1" },
-      if call.boarding.drops_off { "0" } else { "1" },
+      pickup_type(call.boarding.picks_up, landing.is_on_request),
+      drop_off_type(call.boarding.drops_off, landing.is_on_request),
     ])
   }
 
   if trip.run is :repeating(interval) { @add_interval(id, interval) }
+}
+
+// A request can't lift a restriction, so here and for getting off, what's forbidden stays 1.
+table pickup_type(is_allowed: Bool, is_on_request: Bool) -> Str {
+  false | _     => "1"
+  true  | false => "0"
+  true  | true  => "2"  // phone ahead
+}
+
+table drop_off_type(is_allowed: Bool, is_on_request: Bool) -> Str {
+  false | _     => "1"
+  true  | false => "0"
+  true  | true  => "3"  // ask the crew
 }
 
 // With exact times, GTFS wants the end to be after the last boat and before the one that would
