@@ -1297,3 +1297,58 @@ test "any closures give the tables of the retyped list, and the report says what
     expect opening_lines(condensed.stdout) == expected + model_lost_rides(rows, retyped)
   })
 }
+
+// What a pier has in the request column.
+table Request | cell: Str {
+  blank       | ""
+  no          | "no"
+  yes         | "yes"
+}
+
+fn piers_with(requests: [Request]) -> Text {
+  lines = piers_text.lines()
+  var text = "{lines[0]},request"
+  for at, request in requests { text += "\n{lines[at + 1]},{request.cell}" }
+  text
+}
+
+// stop_times.txt as the operator would edit it by hand, to put the `marked` piers on request.
+fn model_marked(text: Str, marked: [Str]) -> Text {
+  text.split('\n')
+    .map(line => {
+      var cells = line.split(',').list()
+      if not line.is_empty() and marked.has(cells[3]) {
+        if cells[5] == "0" { cells[5] = "2" }
+        if cells[6] == "0" { cells[6] = "3" }
+      }
+
+      cells.join(",")
+    })
+    .join("\n")
+}
+
+test "any marks change just their landings' codes, and come back with the expanded list" (
+  one: Boat,
+  others: MoreBoats,
+  tides: Tides,
+  requests: [Request; 3],
+) with scenarios {
+  rows = model_sailings(others + [one]).flat_map(calls => calls)
+  marked = Pier.all.filter(pier => requests[Int(pier)] is :yes).map(pier => pier.name)
+  with_tool(() => {
+    write_file("c.csv", model_closures(tides.map(tide => tide.closure(rows))))
+    list_text = model_list(rows, numbers_calls: false)
+    unmarked = condense_at(piers_text, list_text, "--closures c.csv")
+    expect unmarked.exit_code == 0
+    var tables = read_tables()
+    edit stop_times = tables[Int(gtfs.Table.stop_times)]
+    stop_times = model_marked(stop_times, marked)
+
+    expect condense_at(piers_with(requests), list_text, "--closures c.csv") == unmarked
+    expect read_tables() == tables
+
+    expanded = run_command("expand feed").stdout
+    expect condense_at(piers_with(requests), expanded).exit_code == 0
+    expect read_tables() == tables
+  })
+}

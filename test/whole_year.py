@@ -9,6 +9,7 @@ from datetime import date, datetime, timedelta
 
 LANDINGS = [f"L{n}" for n in range(30)]
 DROP_OFF_ONLY = {"L3", "L11"}
+ON_REQUEST = {"L3", "L7", "L20"}
 WEEKDAYS = "monday tuesday wednesday thursday friday saturday sunday".split()
 
 
@@ -36,9 +37,10 @@ def write_inputs(sailings):
         return f"{minute // 60 % 24}:{minute % 60:02}"
 
     with open("landings.csv", "w") as out:
-        out.write("landing,name,latitude,longitude,boarding\n")
+        out.write("landing,name,latitude,longitude,boarding,request\n")
         for stop in LANDINGS:
-            out.write(f"{stop},{stop},45.4,12.3,{'drop-off' if stop in DROP_OFF_ONLY else ''}\n")
+            word = "drop-off" if stop in DROP_OFF_ONLY else ""
+            out.write(f"{stop},{stop},45.4,12.3,{word},{'yes' if stop in ON_REQUEST else ''}\n")
     with open("sailings.csv", "w") as out:
         out.write("date,route,sailing,landing,arrival,departure,boarding\n")
         for number, (day, route, calls) in enumerate(sailings):
@@ -69,7 +71,8 @@ def expand():
         change = {"1": set.add, "2": set.remove}[row["exception_type"]]
         change(days[row["service_id"]], read_date(row["date"]))
     for row in table("stop_times"):
-        assert row["drop_off_type"] == "0"
+        pickup, drop_off = ("2", "3") if row["stop_id"] in ON_REQUEST else ("0", "0")
+        assert row["pickup_type"] in (pickup, "1") and row["drop_off_type"] == drop_off
         stop_times[row["trip_id"]].append(row)
     for row in table("frequencies"):
         assert row["exact_times"] == "1"
@@ -81,7 +84,7 @@ def expand():
         for start in starts[trip["trip_id"]] or [first]:
             calls = tuple(
                 (row["stop_id"], (seconds(row["arrival_time"]) - first + start) / 60,
-                 (seconds(row["departure_time"]) - first + start) / 60, row["pickup_type"] == "0")
+                 (seconds(row["departure_time"]) - first + start) / 60, row["pickup_type"] != "1")
                 for row in rows)
             yield from ((day, trip["route_id"], calls) for day in days[trip["service_id"]])
 
