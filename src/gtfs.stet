@@ -5,7 +5,7 @@ import ./calendars { Calendar }
 import ./clock
 import ./intervals { Interval }
 import ./landings { Landing }
-import ./sailings { Day, Minute, Pattern }
+import ./sailings { Call, Day, Minute, Pattern }
 import ./timetable { Schedule, Trip }
 
 pub data Operator { name: Text, url: Text, timezone: Text }
@@ -87,6 +87,18 @@ fn FeedWriter.add_row(edit self, kind: Table, cells: [Text]) {
   writer.write_row(cells)
 }
 
+// The planner forbids just what the call does, whatever the mark. What's left is on request at a
+// marked landing, and regular at any other.
+spec fn are_codes_for(call: Call, landing: Landing, pickup: Str, drop_off: Str) -> Bool {
+  (pickup == "1") == not call.boarding.picks_up
+    and (drop_off == "1") == not call.boarding.drops_off
+    and if landing.is_on_request {
+      pickup is "1" | "2" and drop_off is "1" | "3"
+    } else {
+      pickup is "0" | "1" and drop_off is "0" | "1"
+    }
+}
+
 fn FeedWriter.add_trip(
   edit self,
   id: Str,
@@ -94,6 +106,19 @@ fn FeedWriter.add_trip(
   trip: Trip,
   known: Map<Text, Landing>,
 ) {
+  // Each row of stop times is one of the pattern's calls, with that call's codes.
+  claim before FeedWriter.add_row(_, kind, cells) {
+    if kind is :stop_times {
+      any index, call in pattern.calls {
+        cells is [_, _, _, stop, sequence, pickup, drop_off]
+          and stop == call.landing
+          and sequence == "{index + 1}"
+          and known.get(stop) is some(landing)
+          and are_codes_for(call, landing, pickup, drop_off)
+      }
+    }
+  }
+
   service_id = @service_id(trip.calendar)
   @add_row(:trips, [pattern.route, service_id, id])
   start = trip.run.first()

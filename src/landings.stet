@@ -23,6 +23,8 @@ spec fn is_read_from(by_id: Map<Text, Landing>, row: Record) -> Bool {
     and landing.name == row.cell("name")
     and landing.boarding
       == (written_boarding(row) else Boarding { picks_up: true, drops_off: true })
+    and landing.is_on_request == (row.cell("request").lower_ascii() == "yes")
+    and row.cell("request").lower_ascii()[..] is "yes" | "no" | ""
 }
 
 // What a row's boarding column allows, or none if it's blank.
@@ -40,7 +42,7 @@ spec fn notes_in(rows: [Record]) -> [Note] {
 }
 
 pub fn read(source: Source) -> Landings {
-  // Each row is one landing, with the restriction that's written there.
+  // Each row is one landing, with the restriction and the mark that are written there.
   claim if succeeds {
     result.by_id.size == records(source).size
       and every row in records(source) { is_read_from(result.by_id, row) }

@@ -80,6 +80,11 @@ fn condense(file: cli.File, options: Condense) {
       and (last tzdata.load returned some(loaded) and identical(local_zone, loaded))
   }
 
+  // The marks in the tables come from that landings file.
+  claim before gtfs.write(_, by_id, _) {
+    last landings.read returned known and identical(by_id, known.by_id)
+  }
+
   // Nothing is saved until its text has been expanded and found to hold exactly that list's
   // sailings, less what any closures forbid.
   claim before feed_folder.save(folder, feed) {
