@@ -21,7 +21,8 @@ The files are UTF-8 CSV, with commas or semicolons. The first row names the colu
 Any column that isn't listed here, such as `note`, is reported and not published.
 
 **Landings** have `landing` (an id), `name`, `latitude`, `longitude` and `boarding`. That is `both`
-(or blank), `drop-off`, `pick-up` or `neither`.
+(or blank), `drop-off`, `pick-up` or `neither`. An optional `request` column has `yes` where boats
+stop only on request, and `no` or a blank elsewhere.
 
 **Sailings** have a row for each call at a landing:
 
@@ -51,6 +52,17 @@ A boat that's listed before the day starts may have the route and label of one t
 afternoon or evening before. It's published as listed, and the report asks you to check it:
 
     Check 2 sailings that may continue the evening before's under a new date, first at s.csv:4.
+
+## Landings on request
+    landing,name,latitude,longitude,boarding,request
+    CER,Certosa,45.4340,12.3680,,yes
+
+At a marked landing, on every route, passengers are told to phone ahead to board (`pickup_type` 2)
+and to ask the crew to get off (`drop_off_type` 3). **Whatever the landing, a row or a closure
+forbids stays forbidden,** with code 1.
+
+`expand` takes 2 and 3 as allowed, so its list doesn't show the marks. Condense it with the same
+landings file to get them back.
 
 ## Closures
 To close landings for a tide or fog without retyping the list, add `--closures FILE`:
@@ -107,13 +119,20 @@ The proofs rely on what Stet's libraries claim about CSV, dates and time zones.
   invents a boat, and different restrictions never share a pattern.
 - A calendar runs on exactly the days that it was derived from, and its weekdays are the dates' own.
 
+**Proved,** of landings on request:
+- A landing is marked just when its row says `yes`, and a file with any word there but `yes` or `no`
+  isn't accepted.
+- Each row that's made for a trip's stop times has code 1 for just what its call forbids. What the
+  call allows has 2 for boarding and 3 for getting off if its landing is marked, and 0 if it isn't.
+  That the saved text has those marks is only tested.
+
 **Checked on every run:** before the tables are saved, separate code expands their text and compares
 it with the sailings that were read, less what the closures forbid. If they differ, nothing is saved.
 It's proved that no save gets past this check, and that it's made against the list and any closures
 in the files that you named, read with your landings, `--timezone` and `--day-starts`. The code that
 writes the text and the code that expands it are only tested. So is all that the check doesn't
-compare: the agency and its time zone, the landings' names and places, and the name that's shown for
-a route.
+compare: the agency and its time zone, the landings' names, places and marks, and the name that's
+shown for a route.
 
 **Proved** of the command:
 - A run of `condense` that succeeds has replaced `--out`, with as many files as there are tables.
@@ -129,6 +148,9 @@ a route.
   and expands generated lists, and compares their sailings, notes and warning with a model's.
 - That valid closures are accepted and mistakes in them refused, and that the tables are byte for
   byte those of the retyped list. A test compares the two for generated lists and closures.
+- That marks change nothing in the tables but their own landings' codes, and nothing in the report,
+  and that `expand`'s list condenses to the same tables. A test tries generated lists, closures and
+  marks.
 - Choosing between commas and semicolons.
 - The warning about sailings that may continue the evening before's, and the refusal of call numbers
   that carry on.
