@@ -46,7 +46,8 @@ build it again with a newer Stet if the law on summer time changes.
 Rows with different dates are separate sailings. So **without a `call` column, a sailing whose date
 changes at midnight is published as two, and sometimes with no warning,** as with
 `--day-starts 00:00`. On a nightly boat, a part may instead be joined to the wrong night's. With that
-column, it's refused if its numbers carry on from the date before, within twelve hours.
+column, it's refused if a date's first call carries on the numbers of the date before, within twelve
+hours. That misses a nightly boat if every date also has its call 1.
 
 A boat that's listed before the day starts may have the route and label of one that ended in the
 afternoon or evening before. It's published as listed, and the report asks you to check it:
@@ -92,7 +93,7 @@ nobody can any longer board a sailing and get off later, it's still published, w
     Check 1 sailing that closures leave with no ride, first at s.csv:2.
 
 ## How sure it is
-The proofs rely on what Stet's libraries claim about CSV, dates and time zones.
+The proofs rely on what Stet's libraries claim about CSV, dates, time zones and files.
 
 **Proved,** of any list and landings that are accepted, from their cells and before any closures:
 - Each row of the list becomes exactly one call of exactly one sailing, and there are no other calls
@@ -117,31 +118,33 @@ The proofs rely on what Stet's libraries claim about CSV, dates and time zones.
 - At every minute of every day, a pattern has exactly as many boats as were listed with its route,
   landings, running times and boarding restrictions, and every sailing has a pattern. So no interval
   invents a boat, and different restrictions never share a pattern.
-- A calendar runs on exactly the days that it was derived from, and its weekdays are the dates' own.
+- A calendar runs its boats on exactly the days when they were listed, and on the right weekdays.
 
 **Proved,** of landings on request:
 - A landing is marked just when its row says `yes`, and a file with any word there but `yes` or `no`
   isn't accepted.
-- Each row that's made for a trip's stop times has code 1 for just what its call forbids. What the
-  call allows has 2 for boarding and 3 for getting off if its landing is marked, and 0 if it isn't.
-  That the saved text has those marks is only tested.
+- Whatever a call forbids gets code 1. Whatever it allows gets 0, or at a marked landing, 2 for
+  boarding and 3 for getting off. That those marks reach the saved files is only tested.
 
 **Checked on every run:** before the tables are saved, separate code expands their text and compares
 it with the sailings that were read, less what the closures forbid. If they differ, nothing is saved.
-It's proved that no save gets past this check, and that it's made against the list and any closures
-in the files that you named, read with your landings, `--timezone` and `--day-starts`. The code that
-writes the text and the code that expands it are only tested. So is all that the check doesn't
-compare: the agency and its time zone, the landings' names, places and marks, and the name that's
-shown for a route.
+It's proved that nothing is saved without passing this check, and that the check uses your list,
+landings, closures, `--timezone` and `--day-starts`. The code that writes the text and the code that
+expands it are only tested. So is all that the check doesn't compare: the agency and its time zone,
+the landings' names, places and marks, and the name that's shown for a route.
+
+Reading the command line isn't proved. **If you give an option twice, only the last one counts,**
+with no warning. So put all your closures in one file.
 
 **Proved** of the command:
-- A run of `condense` that succeeds has replaced `--out`, with as many files as there are tables.
-  That each file gets its own table's name and text is only tested.
-- Such a run has printed every note in its inputs, with each place where it was written. Ordinary
-  text is printed unchanged. Just how a note with line breaks or control characters is shown is only
-  tested.
-- Saving `--out` is the only way that it changes a file, and it first finds that folder missing or
-  holding only files with the tables' names. A file that another program adds after that look is lost.
+- A run of `condense` that succeeds has replaced `--out`. That the new folder holds all eight tables,
+  each with its own name and text, is only tested.
+- Such a run has printed every note, with each place where it was written. A note of ordinary text
+  on one line is printed unchanged. If it has line breaks, tabs or other control characters, that
+  its words are shown is only tested.
+- The command changes no file except by saving `--out`. It saves only after finding that folder
+  missing, or holding nothing but files with the tables' names. A file of your own with such a name
+  is lost, and so is one that another program adds during the save.
 
 **Only tested:**
 - That a valid list is accepted, and that a mistake is reported on the right line. A test condenses
