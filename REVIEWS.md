@@ -65,3 +65,85 @@ Each of these was seen, and exits with 0. They follow the rules as written, but 
    sailings" though a boat lies at that landing from 09:30 to 12:00.
 8. **Should `expand` notice tables that were cut short?** With frequencies.txt cut to its header,
    it prints 39 of the example's 102 calls.
+
+## 2027-01-07, a second review, of 5486530
+
+The code is the same as above, so bug 1 there is still open.
+
+### What was tried
+- `--out` as a folder that's shared with a planner's account: groups, access lists, another owner,
+  and umasks that differ between runs. Who could read the tables was judged from their permissions.
+- 726 runs with a disk error, a full disk or a kill at each read, write, sync and rename, also with
+  the one-step swap refused, as on NFS. Old and new tables never mixed, and the next run always
+  worked.
+- A boat every 20 minutes around each change of the clocks in 2027 and 2040, in the 201 zones that
+  have one, against Python. In 186, the boats agreed, `expand`'s list condensed to the same bytes,
+  and the tables and report were those of bbda776, from before marks. The other 15, in Canada, Cuba,
+  Moldova and Morocco, seem to differ only by the zones' rules: Python had 2025b, and the program
+  has 2026f.
+- By hand: odd operators, addresses, zones and coordinates, other encodings and line ends, text in
+  headers, names that look alike, and files joined together.
+- 800,000 notes, a 10 MB note, 16,384 columns, a million blank rows, 80,000 routes, 50,000 boats at
+  one minute and 43,800 closures. Each took at most 3.3 seconds, and 1.1 GB.
+
+### Bugs
+Each uses this command:
+
+    departures condense example/sailings.csv --landings example/landings.csv \
+      --operator Laguna --url https://laguna.example --out feed
+
+**1. A run silently takes away the planner's access to `--out`.** With umask 027, give the planner's
+account an access list on the folder, and run the command. (Here the same entries were set by
+`setxattr`.)
+
+    mkdir feed
+    setfacl -m u:planner:rx,d:u:planner:rx feed
+
+- **Right answer:** tables that the planner can read, as it can any new file in feed, or else a
+  refusal that says why. NOTES.md says that the tables get the permissions of any new file, since
+  the planner may run under another account.
+- **What it did:** it exited with 0 and the usual report. The folder has mode 750 and the tables
+  640, with no access list on any, so the planner can't read them. An access list on the folder
+  above does reach the tables.
+
+**2. A folder that's shared with the planner's group is refused.**
+
+    mkdir feed
+    chgrp planner feed
+    chmod 2750 feed
+
+- **Right answer:** tables in that group, like any new file there, by the same rule. The user owns
+  the folder and can write in it, and it's none of the kinds that NOTES.md says are refused.
+- **What it did:** every run exits with 3 and "couldn't save the tables in feed: access is denied",
+  even as root, with no hint of what to change. So does mode 2775, and a rerun after
+  `chgrp -R planner feed; chmod -R o-rx feed`. Sharing the folder above in that way works.
+
+**3. An `--operator` that isn't UTF-8 is published garbled.** This is Città in a script that was
+saved as Windows-1252:
+
+    --operator "$(printf 'Citt\340')"
+
+- **Right answer:** a wrong option, with exit 2. The same bytes in an input file are refused.
+- **What it did:** it exited with 0, and agency.txt names the operator `Citt` followed by U+10FEE0,
+  a private character that has no meaning to a planner.
+
+### For the owner to decide
+Each of these was seen. All but the last two exit with 0.
+1. **Should text in the header be reported when its column is empty?** If a file of closures has
+   only its header, with no line end, then `echo … >> c.csv` gives this one line:
+
+       landing,from,until,boarding,noteMUR,2027-01-09 09:15,2027-01-09 10:15,neither,Acqua alta
+
+   MUR stays open, and the report mentions neither the closure nor its note. A tide warning that's
+   typed as an extra heading of the list isn't reported either.
+2. **Should routes that look alike be refused?** `Blu` and `blu` are two routes, and so are the two
+   ways that Unicode has to write `Città`. A closure for one leaves the other's boats open.
+3. **Should `--out` keep a private mode?** After one run with umask 077, or if `mktemp -d` made it,
+   the folder stays 700 on later runs with umask 022. The tables are 644, but out of others' reach.
+4. **Should the report give the first and last dates?** A sailing on 0027-01-09 is published for
+   that year. A closure from 2026-01-09 until 2027-01-09, a slip for one morning, lasts the year,
+   and only its count shows it.
+5. **Is `--out` ever on a network disk?** With the one-step swap refused, a kill between two renames
+   left no folder until the next run. README.md says that a kill leaves the old tables or the new.
+6. **Should `<(…)` work as an input?** `--closures <(cat c.csv)` exits with 2 and "/dev/fd/63:
+   access is denied", as does a list given that way. A pipe to /dev/stdin works.
