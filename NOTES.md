@@ -10,10 +10,6 @@
   The report counts the sailings that were read as after midnight.
 - **Is a sailing's number part of the sailing?** It's taken as only a way to tell which rows belong
   together. A repeating interval has no field for each boat's number, so numbers aren't published.
-- **Does a landing's `request` mark apply where a call is restricted?** The ticket doesn't say, but
-  codes 2 and 3 tell passengers that they may board or get off, which rules 4 and 10 forbid there.
-  So whatever a landing, a row or a closure forbids keeps code 1. A marked landing that only allows
-  drop-offs has 1 and 3.
 
 ## Rules that must always hold
 1. Expanding the tables gives exactly the sailings that I listed, to the minute: none lost, none
@@ -55,7 +51,9 @@
 - A landing's `request` is `yes`, `no` or blank, in any capitals. Anything else is a mistake, even
   at a landing where no boat calls. In the list and the closures, that column is a note.
 - At a marked landing, boarding that's allowed has `pickup_type` 2, and getting off that's allowed
-  has `drop_off_type` 3, also at a sailing's first and last calls. The report doesn't mention marks.
+  has `drop_off_type` 3, also at a sailing's first and last calls. Whatever a landing, a row or a
+  closure forbids keeps code 1, so a marked landing that only allows drop-offs has 1 and 3. The
+  report doesn't mention marks.
 - Times are whole minutes from 00:00 to 47:59. Within a sailing, a time under 24:00 that's more
   than twelve hours before the one beside it, by the clock, is after midnight.
 - A date is always the service day, and never changes within a sailing. Rows with different dates
