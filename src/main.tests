@@ -314,6 +314,38 @@ test "wrong options and missing files are refused" with scenarios {
   })
 }
 
+test "any option that's given twice is refused, even with the same value" with scenarios {
+  (name, value, other) = each(
+    ("--closures", "tide.csv", "fog.csv"),
+    ("--landings", "landings.csv", "piers.csv"),
+    ("--out", "feed", "other"),
+    ("--operator", "Laguna", "Alilaguna"),
+    ("--url", "https://laguna.example", "https://other.example"),
+    ("--timezone", "Europe/Rome", "Europe/Lisbon"),
+    ("--day-starts", "03:00", "00:00"),
+  )
+  again = "{name}{each(" ", "=")}{each(value, other)}"
+  once = condensing("day.csv", "--closures tide.csv --timezone Europe/Rome --day-starts 03:00")
+  with_tool(() => {
+    write_file("tide.csv", high_tide_closures)
+    write_file("fog.csv", "landing,from,until,boarding\n,2027-01-10 06:00,2027-01-10 08:00,neither")
+    write_file("piers.csv", lagoon_landings)
+    result = run_command("{once} {again}")
+    expect result.exit_code == 2 and result.stdout == ""
+    expect result.stderr.contains("{name} was given twice")
+    expect read_file("feed/agency.txt") is none and read_file("other/agency.txt") is none
+  })
+}
+
+test "so is a second list, or a second folder to expand" with scenarios {
+  with_tool(() => {
+    expect run_command(condensing("day.csv", "night.csv")).exit_code == 2
+    expect read_file("feed/agency.txt") is none
+    expect run_command(condensing("day.csv")).exit_code == 0
+    expect run_command("expand feed feed").exit_code == 2
+  })
+}
+
 test "a folder with anything but tables in it isn't replaced" with scenarios {
   (path, name) = each(("feed/fares.txt", "fares.txt"), ("feed/stops.txt/mine", "stops.txt"))
   with_tool(() => {
