@@ -33,6 +33,7 @@
 13. Marking a landing as served on request never adds, drops or moves a boat, lifts a restriction,
     or changes a call at another landing.
 14. With no landing marked, the tables are byte for byte those that I'd get with no `request` column.
+15. No file that I name is ever silently ignored.
 
 ## Other rules
 - An interval has at least three boats. The shortest headways are taken first, a day at a time, and

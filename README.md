@@ -14,7 +14,8 @@ calendars with exceptions, and reports the notes that the tables have no field f
 archive. `expand` prints every sailing in such a folder, as a list that `condense` can read.
 
 The exit code is 1 for a mistake in the data, 2 for a wrong option or a file that can't be read, and
-3 if output couldn't be written.
+3 if output couldn't be written. An option that's given twice is a wrong one, even with the same
+value, so put all your closures in one file.
 
 ## The input
 The files are UTF-8 CSV, with commas or semicolons. The first row names the columns, in any order.
@@ -133,9 +134,6 @@ landings, closures, `--timezone` and `--day-starts`. The code that writes the te
 expands it are only tested. So is all that the check doesn't compare: the agency and its time zone,
 the landings' names, places and marks, and the name that's shown for a route.
 
-Reading the command line isn't proved. **If you give an option twice, only the last one counts,**
-with no warning. So put all your closures in one file.
-
 **Proved** of the command:
 - A run of `condense` that succeeds has replaced `--out`. That the new folder holds all eight tables,
   each with its own name and text, is only tested.
@@ -147,6 +145,7 @@ with no warning. So put all your closures in one file.
   is lost, and so is one that another program adds during the save.
 
 **Only tested:**
+- Reading the command line, and refusing an option that's given twice.
 - That a valid list is accepted, and that a mistake is reported on the right line. A test condenses
   and expands generated lists, and compares their sailings, notes and warning with a model's.
 - That valid closures are accepted and mistakes in them refused, and that the tables are byte for

@@ -240,7 +240,7 @@ fn run(command: Command) {
 }
 
 fn main() -> u8 {
-  options = cli.read<Options>("departures") catch e { return cli.report(e) }
+  options = cli.read<Options>("departures", reject_repeats: true) catch e { return cli.report(e) }
   run(options.command) catch failure {
     (exit_code, message) = match failure {
       :bad_data(text) => (u8(1), text)
