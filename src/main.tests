@@ -972,6 +972,69 @@ test "expand takes 2 or 3 in either column as allowed, and refuses 4" with scena
   })
 }
 
+const one_boat = """
+  date,route,sailing,landing,departure,boarding,note
+  2027-01-09,Blu,1,AIR,09:00,,Acqua alta
+  2027-01-09,Blu,1,MUR,09:30,,same
+  2027-01-09,Blu,1,SMA,09:50,,same
+  """
+
+const three_landings = """
+  note,landing,name,latitude,longitude,boarding
+  Steps,AIR,Aeroporto,45.5010,12.3383,
+  same,MUR,Murano,45.4540,12.3530,
+  same,SMA,San Marco,45.4327,12.3388,
+  """
+
+const three_closures = """
+  landing;note;from;until;boarding
+  AIR;Acqua alta;2027-01-09 06:15;2027-01-09 07:15;neither
+  MUR;same;2027-01-09 09:15;2027-01-09 10:15;neither
+  SMA;same;2027-01-09 06:15;2027-01-09 07:15;neither
+  """
+
+test "ditto marks in any of the three files are refused, and leave the old tables" with scenarios {
+  (file, text) =
+    each(("s.csv", one_boat), ("c.csv", three_closures), ("landings.csv", three_landings))
+  with_tool(() => {
+    expect condense_closed(one_boat, three_closures).exit_code == 0
+    before = read_tables()
+    write_file(file, text.replace("same", "\""))
+    expect run_command(condensing("s.csv", "--closures c.csv")) == refusal(
+      1,
+      "{file}:3: a cell runs on over the next line: look for a stray quote mark, such as a ditto",
+    )
+    expect read_tables() == before
+  })
+}
+
+test "other notes may have several lines, be a quote mark or begin with a comma" with scenarios {
+  text = """
+    date,route,sailing,landing,departure,boarding,note
+    2027-01-09,Blu,1,AIR,09:00,,"Acqua alta, 120 cm
+    Use the walkway"
+    2027-01-09,Blu,1,MUR,09:30,drop-off,QUOTE
+    2027-01-09,Blu,1,MUR,09:31,pick-up,
+    2027-01-09,Blu,1,SMA,09:31,,", then on foot"
+    """
+  with_tool(() => {
+    expect condense_list(text.replace("QUOTE", "\"".repeat(4))) == CommandResult {
+      stdout: """
+        Condensed 1 sailing into 1 pattern, with 0 repeating intervals and 1 single trip.
+
+        The tables have no field for these notes, so the planner won't show them:
+        note: Acqua alta, 120 cm Use the walkway
+          2027-01-09 Blu 1 at AIR
+        note: "
+          2027-01-09 Blu 1 at MUR
+        note: , then on foot
+          2027-01-09 Blu 1 at SMA
+
+        """,
+    }
+  })
+}
+
 // A model of the whole command. It writes a list in the ways that an operator might, and knows what
 // the list means without the program's help. There are few values, so that boats often coincide.
 type Choice = Int where 0 <= it <= 2
