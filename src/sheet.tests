@@ -76,3 +76,67 @@ test "whatever a sheet's notes and their heading hold, its cells are read as wri
 
   expect not sheet.next()
 }
+
+// What someone might type as a note, with no thought for CSV's quoting.
+table Typed    | text: Str {
+  ditto        | "\""
+  spaced_ditto | "\" "
+  blank        | ""
+  word         | "fog"
+}
+
+type TypedRows = List<(Typed, Typed)> where 2 <= it.size <= 5
+
+// The first row is the header.
+test "a sheet with ditto marks anywhere is refused, or has every row that was typed" (
+  notes: TypedRows,
+) {
+  separator = each(",", ";", "\t", "|")
+  ids = List.filled_by(notes.size, at => if at == 0 { "id" } else { "{at}" })
+  lines =
+    List.filled_by(notes.size, at => [notes[at].0.text, ids[at], notes[at].1.text].join(separator))
+  source = Source { name: "in.csv", text: lines.join(each("\n", "\r\n")) }
+  var found: List<Text> = ["id"]
+  {
+    var sheet = open(source, ["id"])
+    while sheet.next() { found.push(sheet.name("id")) }
+  } catch _ {
+    return
+  }
+
+  expect found == ids
+}
+
+table Padding | text: Str {
+  nothing     | ""
+  spaces      | "  "
+  no_break    | "\u{a0}"
+}
+
+test "a cell of several lines is a mistake just if it begins with a line break or the separator" (
+  padding: Padding,
+  rest: List<Piece>,
+) {
+  separator: csv.Separator = each(',', ';', '\t', '|')
+  first = each("\n", "\r\n", ",", ";", "\t", "|", "\"", "a")
+  cell = "{padding.text}{first}{joined(rest)}."
+
+  // The cell's row begins on line 4, and the cell on line 5.
+  var out = csv.Writer.for_programs(separator)
+  out.write_row(["id", "note", "note"])
+  out.write_row(["1", "a\nb", ""])
+  out.write_row(["2", "a\nb", cell])
+
+  found = outcome(out.take_text())
+  if first.has('\n') or (first[0] == separator and rest.has(:line_break)) {
+    expect found.starts_with("in.csv:4: ") and found.contains("stray quote mark")
+  } else {
+    expect found == "1/ note=a\nb; 2/ note=a\nb note={unicode.trim(cell)}"
+  }
+}
+
+test "that holds in the header, in a row that's otherwise blank, and before cells are counted" {
+  (text, line) =
+    each(("id,\"\na,\"\nb,", 1), ("id,note\n,\"\n\"\na,", 2), ("id,note\n\",\na,\"", 2))
+  expect outcome(text).starts_with("in.csv:{line}: ") and outcome(text).contains("stray quote mark")
+}
