@@ -48,6 +48,8 @@
   is one, as are a sailing with one call, times that go backwards, and a row whose `boarding` allows
   more than its landing's.
 - A file's header alone decides its separator. Tabs and bars (|) work too.
+- A cell that's refused for a stray quote mark is reported at the line where its row begins. The
+  header and rows that are otherwise blank are checked too, and so are the tables that `expand` reads.
 - The `boarding` column has to be there even if it's blank, so that a misspelled one is noticed.
 - A landing's `request` is `yes`, `no` or blank, in any capitals. Anything else is a mistake, even
   at a landing where no boat calls. In the list and the closures, that column is a note.

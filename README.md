@@ -21,6 +21,11 @@ value, so put all your closures in one file.
 The files are UTF-8 CSV, with commas or semicolons. The first row names the columns, in any order.
 Any column that isn't listed here, such as `note`, is reported and not published.
 
+A note in quotes may run over several lines. But a `"` typed as a ditto mark would swallow the rows
+up to the next one, so a cell of several lines is refused if, spaces aside, it begins with a line
+break or the file's separator. **Other stray quotes can still pair up:** with `"Fog` as one row's
+note and `Fog"` as the next one's, the second row is lost, and only shows in the report as a note.
+
 **Landings** have `landing` (an id), `name`, `latitude`, `longitude` and `boarding`. That is `both`
 (or blank), `drop-off`, `pick-up` or `neither`. An optional `request` column has `yes` where boats
 stop only on request, and `no` or a blank elsewhere.
@@ -153,7 +158,8 @@ the landings' names, places and marks, and the name that's shown for a route.
 - That marks change nothing in the tables but their own landings' codes, and nothing in the report,
   and that `expand`'s list condenses to the same tables. A test tries generated lists, closures and
   marks.
-- Choosing between commas and semicolons.
+- Choosing between commas and semicolons, and refusing ditto marks. The proofs count rows as CSV does,
+  so they don't see one that stray quotes have swallowed.
 - The warning about sailings that may continue the evening before's, and the refusal of call numbers
   that carry on.
 - That no interval is missed, that calendars have the fewest exceptions, the report's counts, and

@@ -18,6 +18,7 @@ pub data Note { column: Text, text: Text, place: Text }
 
 pub type Sheet {
   file: Str,
+  separator: csv.Separator,
   reader: csv.Reader,
   names: List<Text> = [],
   other_columns: List<Size> = [],
@@ -31,7 +32,7 @@ pub fn open(source: Source, required: [Str], optional: [Str] = []) -> Sheet {
   }
 
   separator = find_separator(source.text, required + optional)
-  var sheet = Sheet { file: source.name, reader: csv.reader(source.text, separator) }
+  var sheet = Sheet { file: source.name, separator, reader: csv.reader(source.text, separator) }
 
   spec rows = sheet.rows_left()
   prove rows == filled_rows(csv.table_of(csv.without_bom(source.text, true), separator))
@@ -122,12 +123,30 @@ fn Sheet.next_filled_row(edit self) -> Bool {
     }
 
     if not has_row { return false }
+    if @reader.row.any(cell => has_stray_quote(cell, @separator)) {
+      fail @problem(
+        "a cell runs on over the next line: look for a stray quote mark, such as a ditto"
+      )
+    }
+
     spec after = csv.table_of(@reader.remaining(), @reader.separator_byte())
     prove before == [before[0]] + after
     prove as_texts(before[0]) == @reader.row
     proof filled_rows_step(before[0], after)
     if @reader.row.any(cell => not cell.is_blank()) { return true }
   }
+}
+
+// A quote mark that's typed alone, as a ditto, opens a cell that takes in every row up to the next
+// one. Such a cell begins with what was meant to end it.
+fn has_stray_quote(cell: Str, separator: csv.Separator) -> Bool {
+  if not cell.has('\n') { return false }
+  for c in cell.chars {
+    if c is '\r' | '\n' or c == Char(separator) { return true }
+    if not c.is_space() { break }
+  }
+
+  false
 }
 
 pub fn Sheet.has_column(self, column: Str) -> Bool {
