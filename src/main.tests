@@ -1035,6 +1035,81 @@ test "other notes may have several lines, be a quote mark or begin with a comma"
   })
 }
 
+// Anna's first crossing takes just three hours, and Lia's long gap is a wait.
+const reused_labels = """
+  date,route,sailing,landing,arrival,departure,boarding
+  2027-01-09,Blu,Anna,AIR,,08:00,
+  2027-01-09,Blu,Anna,SMA,,11:00,
+  2027-01-09,Blu,Lia,AIR,,09:00,
+  2027-01-09,Blu,Lia,MUR,09:30,14:00,
+  2027-01-09,Blu,Lia,SMA,,14:20,
+  2027-01-09,Blu,Marta,AIR,,23:00,
+  2027-01-09,Blu,Marta,SMA,,23:30,
+  2027-01-09,Blu,Marta,AIR,,06:00,
+  2027-01-09,Blu,Marta,SMA,,06:30,
+  2027-01-10,Blu,Anna,AIR,,08:00,
+  2027-01-10,Blu,Anna,MUR,,11:01,
+  2027-01-10,Blu,Anna,SMA,,14:02,
+  2027-01-10,Blu,Lia,AIR,,00:15,
+  2027-01-10,Blu,Lia,SMA,,00:55,
+  """
+
+test "a sailing with over three hours between two calls is published, with a warning"
+    with scenarios {
+  closures_text = "landing,from,until,boarding\nMUR,2027-01-09 09:00,2027-01-09 10:00,both"
+  with_tool(() => {
+    expect condense_closed(reused_labels, closures_text) == CommandResult {
+      stdout: """
+        Condensed 5 sailings into 5 patterns, with 0 repeating intervals and 5 single trips.
+        Read 1 sailing listed before 03:00 as after midnight, at the end of the listed day.
+        Check 1 sailing that may continue the evening before's under a new date, first at s.csv:14.
+        Check 2 sailings with over three hours between two calls, first at s.csv:7.
+        Closure c.csv:2 covers 1 sailing: 1 on Blu.
+
+        """,
+    }
+
+    expect run_command("expand feed").stdout == """
+      date,route,sailing,landing,arrival,departure,boarding
+      2027-01-09,Blu,1,AIR,08:00,08:00,both
+      2027-01-09,Blu,1,SMA,11:00,11:00,both
+      2027-01-09,Blu,2,AIR,09:00,09:00,both
+      2027-01-09,Blu,2,MUR,09:30,14:00,both
+      2027-01-09,Blu,2,SMA,14:20,14:20,both
+      2027-01-09,Blu,3,AIR,23:00,23:00,both
+      2027-01-09,Blu,3,SMA,23:30,23:30,both
+      2027-01-09,Blu,3,AIR,30:00,30:00,both
+      2027-01-09,Blu,3,SMA,30:30,30:30,both
+      2027-01-10,Blu,1,AIR,08:00,08:00,both
+      2027-01-10,Blu,1,MUR,11:01,11:01,both
+      2027-01-10,Blu,1,SMA,14:02,14:02,both
+      2027-01-10,Blu,2,AIR,24:15,24:15,both
+      2027-01-10,Blu,2,SMA,24:55,24:55,both
+
+      """
+  })
+}
+
+test "the three hours are those that really pass, on the nights when the clocks change"
+    with scenarios {
+  text = """
+    date,route,sailing,landing,departure,boarding
+    2027-03-27,Blu,N,AIR,25:30,
+    2027-03-27,Blu,N,SMA,29:00,
+    2027-10-30,Blu,N,AIR,25:30,
+    2027-10-30,Blu,N,SMA,28:00,
+    """
+  with_tool(() => {
+    expect condense_list(text) == CommandResult {
+      stdout: """
+        Condensed 2 sailings into 2 patterns, with 0 repeating intervals and 2 single trips.
+        Check 1 sailing with over three hours between two calls, first at s.csv:4.
+
+        """,
+    }
+  })
+}
+
 // A model of the whole command. It writes a list in the ways that an operator might, and knows what
 // the list means without the program's help. There are few values, so that boats often coincide.
 type Choice = Int where 0 <= it <= 2
