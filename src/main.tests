@@ -1138,10 +1138,20 @@ table Start  | minute: Int {
   small_hour | 26 * 60 + 59
 }
 
+// The time from one landing to the next.
+table Leg     | minutes: Int {
+  instant     | 0
+  short       | 10
+  usual       | 20
+  three_hours | 180
+  longer      | 181
+}
+
 data Stop {
   pier: Pier,
-  sails: Choice,  // in tens of minutes
+  sails: Leg,
   waits: Choice,
+  lies_over: Bool,  // it waits over three hours more, unless this is its first call
   bars_pick_up: Bool,
   bars_drop_off: Bool,
   wraps_at_midnight: Bool,
@@ -1207,9 +1217,10 @@ fn Boat.rows(self, day: Int, label: Str) -> List<ModelRow> {
   stops: List<Stop> = [@first, @second]
   var rows = List<ModelRow>(), departure = @start.minute
   for call, stop in stops + @more {
-    if call > 0 { departure += 10 * stop.sails + stop.waits }
-    arrival = departure - stop.waits
-    arrival_cell = if stop.waits == 0 { "" } else { stop.written(arrival) }
+    waits = stop.waits + if call > 0 and stop.lies_over { 181 } else { 0 }
+    if call > 0 { departure += stop.sails.minutes + waits }
+    arrival = departure - waits
+    arrival_cell = if waits == 0 { "" } else { stop.written(arrival) }
     asked = if stop.bars_pick_up or stop.bars_drop_off { stop.boarding_word() } else { "" }
     times = "{two_days_clock(arrival)},{two_days_clock(departure)}"
     rows.push(ModelRow {
@@ -1291,10 +1302,24 @@ fn model_warning(rows: [ModelRow]) -> List<Text> {
   ]
 }
 
+// The warning, if any, about boats that take over three hours to get from one landing to the next.
+fn model_long_legs(rows: [ModelRow]) -> List<Text> {
+  slow = rows.filter(row => row.call > 0 and row.stop.sails is :longer).map(row => row.sailing)
+  var lines = List<Int>()
+  for at, row in rows {
+    if row.call == 0 and slow.has(row.sailing) { lines.push(at + 2) }
+  }
+
+  if lines.is_empty() { return [] }
+  [
+    "Check {model_count(lines.size)} with over three hours between two calls, first at list.csv:{lines[0]}.",
+  ]
+}
+
 // The report's lines above the notes, after those that begin with "Condensed" and "Read".
-fn reported_warning(printed: Str) -> List<Text> {
-  lines = printed.cut_text("\n\n").0.lines()
-  lines[min(2, lines.size)..].map(line => Text(line))
+fn reported_warnings(printed: Str) -> List<Text> {
+  lines = opening_lines(printed)[1..]
+  copy lines[if lines is [second, ..] and second.starts_with("Read ") { 1 } else { 0 }..]
 }
 
 fn reported_notes(printed: Str) -> List<Text> {
@@ -1333,7 +1358,7 @@ test "any list comes back from its tables, and its notes and doubtful boats are 
     write_file("list.csv", model_list(rows, numbers_calls))
     condensed = run_command(condensing("list.csv"))
     expect condensed.exit_code == 0 and condensed.stderr == ""
-    expect reported_warning(condensed.stdout) == model_warning(rows)
+    expect reported_warnings(condensed.stdout) == model_warning(rows) + model_long_legs(rows)
     expect reported_notes(condensed.stdout).sorted() == model_notes(rows).sorted()
     expect expanded_sailings(run_command("expand feed").stdout).sorted()
       == listed.map(calls => calls.map(row => row.expanded)).sorted()
