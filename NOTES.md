@@ -34,6 +34,7 @@
     or changes a call at another landing.
 14. With no landing marked, the tables are byte for byte those that I'd get with no `request` column.
 15. No file that I name is ever silently ignored.
+16. Every sailing with over three hours between two calls is counted in the report.
 
 ## Other rules
 - An interval has at least three boats. The shortest headways are taken first, a day at a time, and
@@ -65,6 +66,9 @@
   and label reached or left its last landing between noon and midnight on the date before. It's
   published as listed. The report's warning comes straight after the line that begins "Read", and
   gives the lowest line that holds the first call of such a sailing.
+- The three hours between two calls are those that really pass, also when the clocks change, and a
+  wait at a landing doesn't count. Each such sailing is counted once. That warning is the last of the
+  lines about the list, and gives the lowest line that holds the first call of one.
 - With a `call` column, any sailing is refused if it leaves less than twelve hours after a
   lower-numbered call of the same route and label on the date before, since that looks like one
   sailing whose date changed.

@@ -60,6 +60,13 @@ afternoon or evening before. It's published as listed, and the report asks you t
 
     Check 2 sailings that may continue the evening before's under a new date, first at s.csv:4.
 
+**Give each sailing its own label.** If two on one date and route share one, they're joined: a boat
+that's listed at 23:00 and then at 06:00 is published as going on at 30:00, a day late. The report
+counts the sailings in which more than 180 minutes pass between a departure and the next arrival,
+but closer ones are joined with no warning:
+
+    Check 2 sailings with over three hours between two calls, first at s.csv:7.
+
 ## Landings on request
     landing,name,latitude,longitude,boarding,request
     CER,Certosa,45.4340,12.3680,,yes
@@ -162,6 +169,7 @@ the landings' names, places and marks, and the name that's shown for a route.
   so they don't see one that stray quotes have swallowed.
 - The warning about sailings that may continue the evening before's, and the refusal of call numbers
   that carry on.
+- The warning about over three hours between two calls.
 - That no interval is missed, that calendars have the fewest exceptions, the report's counts, and
   what `expand` prints.
 - That `--out` is refused if it's a link, ends in `.` or `..`, or holds an input, and that a kill or

@@ -16,6 +16,8 @@ pub data Listing {
   read_as_after_midnight: Int,  // sailings that were listed as leaving before the day starts
   // The first call's line, for each of those that may continue the evening before's sailing.
   doubtful_lines: List<Int>,
+  // The first call's line, for each sailing with over three hours between two calls.
+  long_leg_lines: List<Int>,
   // For the claims: the rows in the file's order, and which of them each sailing was made from.
   rows: ProofOnly<List<KeyedRow>>,
   origins: ProofOnly<List<Origin>>,
@@ -75,7 +77,7 @@ pub fn read(
 
   sort_calls(edit rows.by_sailing)
   var sailings = List<Sailing>(), read_as_after_midnight = 0, doubtful_lines = List<Int>()
-  var first_call_lines = List<Int>()
+  var first_call_lines = List<Int>(), long_leg_lines = List<Int>()
   spec groups = rows.by_sailing.entry_list()
   spec var origins = List<Origin>()
   for key, calls in rows.by_sailing {
@@ -94,6 +96,7 @@ pub fn read(
     }
 
     spec origins = origins + [Origin { key, rows: calls, sailing }]
+    if has_long_leg(sailing.pattern.calls) { long_leg_lines.push(calls[0].line) }
     sailings.push(sailing)
     first_call_lines.push(calls[0].line)
     if calls[0].departure.minute < day_start {
@@ -130,6 +133,7 @@ pub fn read(
     notes: rows.notes,
     read_as_after_midnight,
     doubtful_lines,
+    long_leg_lines,
     rows: rows.in_file,
     origins: proof_only(origins),
   }
@@ -204,6 +208,16 @@ fn ends_the_evening_before(by_sailing: Map<SailingKey, List<Row>>, key: SailingK
   rows = by_sailing.get(SailingKey { ..key, day }) else return false
   row = rows.last() else return false
   [row.arrival, row.departure].any(written => 12 * 60 <= written.minute < 24 * 60)
+}
+
+// Two sailings with one date, route and label are read as one, with a gap in the middle. A slow
+// crossing looks the same, so this too is only grounds for a warning.
+fn has_long_leg(calls: [Call]) -> Bool {
+  for at in 1..calls.size {
+    if calls[at].arrival - calls[at - 1].departure > 3 * 60 { return true }
+  }
+
+  false
 }
 
 const numbers_carry_on: Str = "its call numbers carry on from the date before's sailing: give it that date, or if it's a separate one, give it another label"

@@ -28,6 +28,11 @@ pub fn summary(file: Str, listed: Listing, schedules: [Schedule], day_start: Day
     text += " first at {printable(file)}:{line}.\n"
   }
 
+  if listed.long_leg_lines.min() is some(line) {
+    text += "Check {listed.long_leg_lines.size.with_noun("sailing", "sailings")}"
+    text += " with over three hours between two calls, first at {printable(file)}:{line}.\n"
+  }
+
   text
 }
 
