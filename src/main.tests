@@ -1,4 +1,5 @@
 // These tests run the real main on a simulated machine.
+import file_details
 import ./samples
 import server/scenarios {
   CommandResult, check_all_or_nothing, check_concurrent, read_file, run_command, start_command,
@@ -360,6 +361,20 @@ test "a folder that can't be made is named" with scenarios {
   with_tool(() => {
     expect run_command(condensing("day.csv").replace("feed", "missing/feed"))
       == refusal(3, "couldn't save the tables in missing/feed: no such file or folder")
+  })
+}
+
+const denied_save = "couldn't save the tables in feed: access is denied. --out is replaced whole, so to share the tables, share the folder above it instead"
+
+test "an --out that's shared with a group is left alone, with advice" with scenarios {
+  mode = each(0o2750, 0o2775)
+  with_tool(() => {
+    expect run_command(condensing("day.csv")).exit_code == 0
+    before = read_tables()
+    file_details.chown("feed", none, 50)
+    file_details.chmod("feed", mode)
+    expect run_command(condensing("night.csv")) == refusal(3, denied_save)
+    expect read_tables() == before
   })
 }
 
