@@ -364,7 +364,7 @@ test "a folder that can't be made is named" with scenarios {
   })
 }
 
-const denied_save = "couldn't save the tables in feed: access is denied. --out is replaced whole, so to share the tables, share the folder above it instead"
+const sharing_advice = "access is denied. --out is replaced whole, so to share the tables, share the folder above it instead"
 
 test "an --out that's shared with a group is left alone, with advice" with scenarios {
   mode = each(0o2750, 0o2775)
@@ -373,8 +373,29 @@ test "an --out that's shared with a group is left alone, with advice" with scena
     before = read_tables()
     file_details.chown("feed", none, 50)
     file_details.chmod("feed", mode)
-    expect run_command(condensing("night.csv")) == refusal(3, denied_save)
+    expect run_command(condensing("night.csv"))
+      == refusal(3, "couldn't save the tables in feed: {sharing_advice}")
     expect read_tables() == before
+  })
+}
+
+test "whatever owners and modes --out has, a run replaces it or gives that advice" with scenarios {
+  (user, group) = (each(0, 1000), each(0, 50))
+  mode = each(0o755, 0o2750, 0o700, 0o500, 0o300)
+  mode_above = each(0o755, 0o555)
+  with_tool(() => {
+    expect run_command(condensing("day.csv")).exit_code == 0
+    before = read_tables()
+    file_details.chmod("feed", mode)
+    file_details.chown("feed", user, group)
+    file_details.chmod(".", mode_above)
+    result = run_command(condensing("night.csv"))
+    if result.exit_code == 0 {
+      expect read_tables() != before
+    } else {
+      expect result.exit_code == 3 and result.stderr.ends_with("{sharing_advice}\n")
+      expect read_tables() == before
+    }
   })
 }
 
