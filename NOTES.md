@@ -10,6 +10,10 @@
   The report counts the sailings that were read as after midnight.
 - **Is a sailing's number part of the sailing?** It's taken as only a way to tell which rows belong
   together. A repeating interval has no field for each boat's number, so numbers aren't published.
+- **Is `--out`'s own sharing worth letting the program edit any file?** It's taken not to be. Stet's
+  one-step save of a folder can't keep a group or an access list. A swap of our own could, but it has
+  to work beside `--out`, and so needs `may edit anything` in package.stet. Today the runtime denies
+  every write but to `--out`, which guards rule 7. So the folder above is the one to share.
 
 ## Rules that must always hold
 1. Expanding the tables gives exactly the sailings that I listed, to the minute: none lost, none
@@ -95,8 +99,10 @@
 - An `--out` that ends in `.` or `..` is a wrong option, and the message says to name the folder from
   outside it. The folder that the command runs in can't be replaced under another name either, such
   as `../feed`, but that's reported as a denied write, with exit 3.
-- The tables get the permissions of any new file, on a first run and on a rerun, since the planner
-  may run under another account.
+- The tables get the permissions of any new file in a new folder beside `--out`, on a first run and on
+  a rerun, since the planner may run under another account.
+- Whatever the reason that a save is denied, its message adds that `--out` is replaced whole, and
+  that I should share the folder above instead.
 - `expand` numbers each day's sailings from 1, writes times after midnight as 24:00 and later, and
   has no notes. To condense its list again, use the same `--day-starts` and `--timezone`.
 - `expand` takes 0, 2 and 3 as allowed, in `pickup_type` or `drop_off_type`, and refuses any code

@@ -9,6 +9,12 @@ calendars with exceptions, and reports the notes that the tables have no field f
       --operator "Laguna Shuttle" --url https://laguna.example --out tmp/feed
     tmp/departures expand tmp/feed
 
+**To share the tables with a planner's account, share the folder above `--out`,** which here is tmp,
+as with `chgrp planner tmp; chmod 2750 tmp`. Each run replaces `--out` whole, so **a group or an
+access list on `--out` itself isn't kept.** An access list is lost with no warning. If `--out` gives
+its group rights of its own, and the folder above would give a new folder another group, the save is
+denied. That can also happen to an `--out` from before you shared the folder above: remove it once.
+
 `condense` writes agency, stops, routes, trips, stop_times, frequencies, calendar and calendar_dates
 (each `.txt`) to the `--out` folder, and prints a report. Zip those files if your planner wants an
 archive. `expand` prints every sailing in such a folder, as a list that `condense` can read.
@@ -174,7 +180,8 @@ the landings' names, places and marks, and the name that's shown for a route.
   what `expand` prints.
 - That `--out` is refused if it's a link, ends in `.` or `..`, or holds an input, and that a kill or
   a power cut leaves all the old tables or all the new ones.
-- That the tables get the permissions of any new file.
+- That the tables get the permissions of any new file, with any group or access list that the folder
+  above passes on, and that a denied save says to share that folder.
 
 test/whole_year.py also expands a year of 265,000 sailings (2.1 million rows) with its own code.
 Condensing those takes 2 to 4 seconds and 500 MB. test/closed_year.py gives a year of 80,000 sailings

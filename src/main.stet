@@ -1,5 +1,6 @@
 // The command line. This module and feed_folder are the only ones that touch files.
 import cli
+import error
 import io
 import system
 import tzdata
@@ -52,6 +53,9 @@ type Failure = bad_data(Text) | bad_option(Text) | read_failed(Text) | write_fai
 
 const unnamed_out: Str =
   "--out can't end in \".\" or \"..\": name the folder from outside it, in the folder above"
+
+const share_above: Str =
+  "--out is replaced whole, so to share the tables, share the folder above it instead"
 
 // Only `condense` changes any file, and only by saving the tables.
 claim never uses files except [files.read, feed_folder.save]
@@ -157,6 +161,8 @@ fn condense(file: cli.File, options: Condense) {
         "--out holds {other.name}, which isn't one of the tables, so it wasn't replaced"
       )
       feed_folder.Unnamed(_) => Failure.bad_option(unnamed_out)
+      io.Error { reason: :denied, .. } | error.Error { cause: :denied, .. } =>
+        Failure.write_failed("couldn't save the tables in {options.out.path()}: {e}. {share_above}")
       else => Failure.write_failed("couldn't save the tables in {options.out.path()}: {e}")
     }
   }

@@ -364,7 +364,8 @@ test "a folder that can't be made is named" with scenarios {
   })
 }
 
-const sharing_advice = "access is denied. --out is replaced whole, so to share the tables, share the folder above it instead"
+const sharing_advice =
+  "--out is replaced whole, so to share the tables, share the folder above it instead"
 
 test "an --out that's shared with a group is left alone, with advice" with scenarios {
   mode = each(0o2750, 0o2775)
@@ -374,7 +375,7 @@ test "an --out that's shared with a group is left alone, with advice" with scena
     file_details.chown("feed", none, 50)
     file_details.chmod("feed", mode)
     expect run_command(condensing("night.csv"))
-      == refusal(3, "couldn't save the tables in feed: {sharing_advice}")
+      == refusal(3, "couldn't save the tables in feed: access is denied. {sharing_advice}")
     expect read_tables() == before
   })
 }
