@@ -219,6 +219,38 @@ test "a list that's sorted by landing numbers its calls" {
   expect outcome(text.replace("08:20,,2", "08:20,,")) == "in:4: call \"\" isn't a whole number"
 }
 
+test "two calls at a landing are doubled if all their times are one moment, however it's written" {
+  (first, second) = each(
+    (",09:30,", "09:30,09:30,neither"),
+    ("09:30,,", ",9:30:00,"),
+    (",00:30,", ",24:30,"),
+    (",02:30+01:00,", ",26:30+01:00,"),
+  )
+  expect one_sailing(["A,{first}", "A,{second}"], "2027-10-30")
+    == "in:3: 2027-10-30 Blu 1: it calls at A twice at the same moment"
+}
+
+test "a boat may call again at a later minute, or after another landing" {
+  calls: List<Str> = each(
+    ["A,,09:30,", "A,,09:31,"],
+    ["A,09:29,09:30,", "A,,09:30,"],
+    ["A,,09:30,", "A,09:30,09:31,"],
+    ["A,,02:30+02:00,", "A,,02:30+01:00,"],
+    ["A,,09:30,", "B,,09:30,", "A,,09:30,"],
+  )
+  expect one_sailing(calls, "2027-10-30").starts_with("2027-10-30 ")
+}
+
+test "the second of two doubled calls is the one with the higher number, whatever their notes" {
+  text = """
+    date,route,sailing,landing,departure,boarding,call,note
+    2027-01-04,Blu,1,B,08:20,,3,Fog
+    2027-01-04,Blu,1,A,08:00,,1,
+    2027-01-04,Blu,1,B,08:20,,2,
+    """
+  expect outcome(text) == "in:2: 2027-01-04 Blu 1: it calls at B twice at the same moment"
+}
+
 test "notes are kept with their sailing and landing, and night boats are counted" {
   listing =
     read_text("{header},note\n2027-01-04,Blu,N,A,,00:30,,\n2027-01-04,Blu,N,B,,00:50,,High tide")

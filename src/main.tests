@@ -1147,6 +1147,23 @@ test "the three hours are those that really pass, on the nights when the clocks 
   })
 }
 
+test "a doubled row is refused at its second line, and leaves the old tables" with scenarios {
+  text = """
+    date,route,sailing,landing,departure,boarding
+    2027-01-09,Blu,1,AIR,09:00,
+    2027-01-09,Blu,1,MUR,09:30,
+    2027-01-09,Blu,1,MUR,09:30,drop-off
+    2027-01-09,Blu,1,SMA,09:50,
+    """
+  with_tool(() => {
+    expect run_command(condensing("day.csv")).exit_code == 0
+    before = read_tables()
+    expect condense_list(text)
+      == refusal(1, "s.csv:4: 2027-01-09 Blu 1: it calls at MUR twice at the same moment")
+    expect read_tables() == before
+  })
+}
+
 // A model of the whole command. It writes a list in the ways that an operator might, and knows what
 // the list means without the program's help. There are few values, so that boats often coincide.
 type Choice = Int where 0 <= it <= 2
