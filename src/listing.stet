@@ -68,6 +68,11 @@ pub fn read(
     every sailing in result.sailings { obeys_landings(sailing, known) }
   }
 
+  // One stop is never published as two calls, of which one could allow what the other forbids.
+  claim if succeeds {
+    every sailing in result.sailings { moves_on(sailing.pattern.calls) }
+  }
+
   claim if succeeds { result.notes == notes_in(records(source)) }
 
   var rows = read_rows(source, known)
@@ -304,6 +309,8 @@ fn assemble(key: SailingKey, rows: [Row], local_zone: Zone, day_start: DayStart)
     result.pattern.calls.size >= 2 and runs_forward(result.pattern.calls)
   }
 
+  claim if succeeds { moves_on(result.pattern.calls) }
+
   first = rows[0]
   if rows.size < 2 {
     fail BadCall { line: first.line, message: "this is its only call" }
@@ -315,6 +322,7 @@ fn assemble(key: SailingKey, rows: [Row], local_zone: Zone, day_start: DayStart)
   var calls = List<Call>(), previous = start, placed_previous = placed_start
   for at, row in rows {
     invariant calls.size == at and runs_forward(calls)
+    invariant moves_on(calls)
     invariant previous == start + if at == 0 { 0 } else { calls[at - 1].departure }
     invariant if clock.is_in_proved_years(key.day) {
       clock.on_clock(local_zone, key.day, previous) == placed_previous.minute

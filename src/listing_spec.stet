@@ -90,6 +90,7 @@ spec fn is_assembled(origin: Origin, local_zone: Zone, day_start: DayStart) -> B
   rows.size >= 2
     and (every at in 1..rows.size { rows[at - 1].position < rows[at].position })
     and has_calls(sailing, key, rows)
+    and moves_on(sailing.pattern.calls)
     and if clock.is_in_proved_years(key.day) { has_times(sailing, rows, local_zone, day_start) }
 }
 
@@ -151,5 +152,12 @@ spec fn runs_forward(calls: [Call]) -> Bool {
   every at in 0..calls.size {
     calls[at].arrival <= calls[at].departure
       and (at == 0 or calls[at - 1].departure <= calls[at].arrival)
+  }
+}
+
+// Whether each call is at another landing than the one before, or time passes over the two.
+spec fn moves_on(calls: [Call]) -> Bool {
+  every at in 1..calls.size {
+    calls[at - 1].landing != calls[at].landing or calls[at - 1].arrival < calls[at].departure
   }
 }
