@@ -52,6 +52,9 @@
 - The first mistake stops the run, and is reported with its file and line. A list with no sailings
   is one, as are a sailing with one call, times that go backwards, and a row whose `boarding` allows
   more than its landing's.
+- A doubled row is reported at the line of the second call, which with a `call` column is the one
+  with the higher number. Times are compared as moments, so `00:30` doubles `24:30`, and
+  `02:30+01:00` doesn't double `02:30+02:00`. If the boat waits at either call, they aren't doubled.
 - A file's header alone decides its separator. Tabs and bars (|) work too.
 - A cell that's refused for a stray quote mark is reported at the line where its row begins. The
   header and rows that are otherwise blank are checked too, and so are the tables that `expand` reads.
@@ -108,5 +111,5 @@
 - `expand` takes 0, 2 and 3 as allowed, in `pickup_type` or `drop_off_type`, and refuses any code
   but 0 to 3. Its list doesn't show the marks, which come back from the landings file.
 - `expand` needs all eight tables, and refuses what it can't list exactly, such as an interval
-  without exact times. It doesn't validate tables that were edited: two calls with one number, or
-  times that go backwards, are printed as they are.
+  without exact times. It doesn't validate tables that were edited: two calls with one number, a
+  doubled call, or times that go backwards, are printed as they are.

@@ -49,6 +49,9 @@ stop only on request, and `no` or a blank elsewhere.
 | `arrival` (optional) | The time, if the boat waits. If a row has only one time, it's both. |
 | `call` (optional) | The call's number. Without this column, a boat calls in the order of its rows. |
 
+A doubled row is refused: two consecutive calls at one landing can't have all their times at the
+same moment, whatever their boarding or notes. A boat may call there again at a later minute.
+
 Half past midnight is `24:30` or `00:30`. A sailing that leaves before 03:00 is taken to be at the
 end of its date, so **if your first morning boat is earlier, set `--day-starts`**. Times are in
 Europe/Rome unless you set `--timezone`. In the hour that repeats when the clocks go back, say which
@@ -124,6 +127,7 @@ The proofs rely on what Stet's libraries claim about CSV, dates, time zones and 
   0001-01-01 to 9998-12-30. Turning `08:05` into a number of minutes is only tested.
 - Each landing has the restriction in its row. Each call has its own row's, or its landing's if
   that's blank, and never allows more than the landing does.
+- No two consecutive calls of a sailing are at one landing with all their times at the same moment.
 
 **Proved,** of any closures that are accepted:
 - Each row is one closure, with that row's landing, route and restriction. It begins and ends when

@@ -362,6 +362,13 @@ fn assemble(key: SailingKey, rows: [Row], local_zone: Zone, day_start: DayStart)
       fail BadCall { line: row.line, message: "it leaves {row.landing} before it arrives there" }
     }
 
+    // The times are in order, so if the first and the last of the four are equal, they all are.
+    if at > 0
+        and row.landing == calls[at - 1].landing
+        and departure == start + calls[at - 1].arrival {
+      fail BadCall { line: row.line, message: "it calls at {row.landing} twice at the same moment" }
+    }
+
     calls.push(Call {
       landing: row.landing,
       arrival: arrival - start,

@@ -157,7 +157,8 @@ fn NightBoat.list(self, changes_date: Bool) -> Text {
     for at, minute in @times() {
       day = 4 + night + if changes_date { minute / (24 * 60) } else { 0 }
       on_clock = clock.format_minute(minute % (24 * 60))
-      text += "\n2027-01-0{day},Blu,N,A,,{on_clock},,{(at + 1) * (@step + 1)}"
+      landing = ["A", "B"][at % 2]
+      text += "\n2027-01-0{day},Blu,N,{landing},,{on_clock},,{(at + 1) * (@step + 1)}"
     }
   }
 

@@ -1238,6 +1238,7 @@ data ModelRow {
   namesake: Text,  // the sailing that would have its route and label on the date before
   call: Int,
   is_last: Bool,
+  is_doubled: Bool,  // it has the pier of the call before, and all their times are the same
   stop: Stop,
   arrival: Text,  // both times are as written
   departure: Text,
@@ -1265,7 +1266,8 @@ fn model_word(picks_up: Bool, drops_off: Bool) -> Str {
 
 fn Stop.boarding_word(self) -> Str { model_word(@picks_up(), @drops_off()) }
 
-fn Boat.rows(self, day: Int, label: Str) -> List<ModelRow> {
+// Unless it `may_double`, a call that would double the one before is a minute later.
+fn Boat.rows(self, day: Int, label: Str, may_double: Bool) -> List<ModelRow> {
   date = model_date(day)
   route = if @is_red { "Rossa" } else { "Blu" }
   stops: List<Stop> = [@first, @second]
@@ -1273,6 +1275,12 @@ fn Boat.rows(self, day: Int, label: Str) -> List<ModelRow> {
   for call, stop in stops + @more {
     waits = stop.waits + if call > 0 and stop.lies_over { 181 } else { 0 }
     if call > 0 { departure += stop.sails.minutes + waits }
+    doubles = rows.last() is some(before)
+      and before.stop.pier == stop.pier
+      and before.arrives_at == before.leaves_at
+      and stop.sails is :instant
+      and waits == 0
+    if doubles and not may_double { departure += 1 }
     arrival = departure - waits
     arrival_cell = if waits == 0 { "" } else { stop.written(arrival) }
     asked = if stop.bars_pick_up or stop.bars_drop_off { stop.boarding_word() } else { "" }
@@ -1283,6 +1291,7 @@ fn Boat.rows(self, day: Int, label: Str) -> List<ModelRow> {
       namesake: "{model_date(day - 1)} {route} {label}",
       call,
       is_last: call == @more.size + 1,
+      is_doubled: doubles and may_double,
       stop,
       arrival: stop.written(arrival),
       departure: stop.written(departure),
@@ -1297,12 +1306,12 @@ fn Boat.rows(self, day: Int, label: Str) -> List<ModelRow> {
 }
 
 // Each route's sailings are numbered afresh each day, so a label may be any boat on the next.
-fn model_sailings(boats: [Boat]) -> List<List<ModelRow>> {
+fn model_sailings(boats: [Boat], may_double: Bool = false) -> List<List<ModelRow>> {
   var sailings = List<List<ModelRow>>()
   for at, boat in boats {
     for day in boat.first_day..=boat.first_day + boat.days {
       number = boats[..at].count(other => other.is_red == boat.is_red and other.sails_on(day))
-      sailings.push(boat.rows(day, "{number}"))
+      sailings.push(boat.rows(day, "{number}", may_double))
     }
   }
 
@@ -1416,6 +1425,24 @@ test "any list comes back from its tables, and its notes and doubtful boats are 
     expect reported_notes(condensed.stdout).sorted() == model_notes(rows).sorted()
     expect expanded_sailings(run_command("expand feed").stdout).sorted()
       == listed.map(calls => calls.map(row => row.expanded)).sorted()
+  })
+}
+
+test "any list is refused at its first doubled row, and accepted if it has none" (
+  one: Boat,
+  others: MoreBoats,
+  numbers_calls: Bool,
+) with scenarios {
+  rows = model_sailings(others + [one], may_double: true).flat_map(calls => calls)
+  with_tool(() => {
+    condensed = condense_at(piers_text, model_list(rows, numbers_calls))
+    if rows.find_where(row => row.is_doubled) is some(at) {
+      complaint = "it calls at {rows[at].stop.pier.name} twice at the same moment"
+      expect condensed == refusal(1, "s.csv:{at + 2}: {rows[at].sailing}: {complaint}")
+      expect read_file("feed/agency.txt") is none
+    } else {
+      expect condensed.exit_code == 0
+    }
   })
 }
 
