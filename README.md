@@ -128,6 +128,8 @@ The proofs rely on what Stet's libraries claim about CSV, dates, time zones and 
 - Each landing has the restriction in its row. Each call has its own row's, or its landing's if
   that's blank, and never allows more than the landing does.
 - No two consecutive calls of a sailing are at one landing with all their times at the same moment.
+- The sailings in which over three hours really pass between a departure and the next arrival are
+  found exactly, each once. Putting their count and line number into the report is only tested.
 
 **Proved,** of any closures that are accepted:
 - Each row is one closure, with that row's landing, route and restriction. It begins and ends when
@@ -179,7 +181,6 @@ the landings' names, places and marks, and the name that's shown for a route.
   so they don't see one that stray quotes have swallowed.
 - The warning about sailings that may continue the evening before's, and the refusal of call numbers
   that carry on.
-- The warning about over three hours between two calls.
 - That no interval is missed, that calendars have the fewest exceptions, the report's counts, and
   what `expand` prints.
 - That `--out` is refused if it's a link, ends in `.` or `..`, or holds an input, and that a kill or

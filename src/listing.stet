@@ -73,6 +73,11 @@ pub fn read(
     every sailing in result.sailings { moves_on(sailing.pattern.calls) }
   }
 
+  // Each sailing with over three hours between two calls is counted once, and no other is.
+  claim if succeeds {
+    result.long_leg_lines == lines_with_long_gaps(result.origins, local_zone)
+  }
+
   claim if succeeds { result.notes == notes_in(records(source)) }
 
   var rows = read_rows(source, known)
@@ -96,10 +101,17 @@ pub fn read(
         and is_assembled(origins[at], local_zone, day_start)
     }
 
+    invariant long_leg_lines == lines_with_long_gaps(origins, local_zone)
+
     sailing = assemble(key, calls, local_zone, day_start) catch bad {
       fail Problem { file: source.name, line: bad.line, message: "{key.describe()}: {bad.message}" }
     }
 
+    prove has_long_leg(sailing.pattern.calls) == has_long_gap(sailing, local_zone) by {
+      legs_are_elapsed(sailing, local_zone)
+    }
+
+    proof long_gaps_step(origins, Origin { key, rows: calls, sailing }, local_zone)
     spec origins = origins + [Origin { key, rows: calls, sailing }]
     if has_long_leg(sailing.pattern.calls) { long_leg_lines.push(calls[0].line) }
     sailings.push(sailing)
@@ -218,6 +230,8 @@ fn ends_the_evening_before(by_sailing: Map<SailingKey, List<Row>>, key: SailingK
 // Two sailings with one date, route and label are read as one, with a gap in the middle. A slow
 // crossing looks the same, so this too is only grounds for a warning.
 fn has_long_leg(calls: [Call]) -> Bool {
+  claim result == any at in 1..calls.size { calls[at].arrival - calls[at - 1].departure > 180 }
+
   for at in 1..calls.size {
     if calls[at].arrival - calls[at - 1].departure > 3 * 60 { return true }
   }

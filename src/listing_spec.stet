@@ -161,3 +161,33 @@ spec fn moves_on(calls: [Call]) -> Bool {
     calls[at - 1].landing != calls[at].landing or calls[at - 1].arrival < calls[at].departure
   }
 }
+
+// The line of the first call of each sailing that has a long gap.
+spec fn lines_with_long_gaps(origins: [Origin], local_zone: Zone) -> [Int] {
+  origins
+    .filter(origin => has_long_gap(origin.sailing, local_zone))
+    .map(origin => origin.rows.first()?.line else 0)
+}
+
+// Whether over three hours really pass between a departure and the next call's arrival.
+spec fn has_long_gap(sailing: Sailing, local_zone: Zone) -> Bool {
+  Sailing { day, start, pattern } = sailing
+  any at in 1..pattern.calls.size {
+    leaves = clock.moment_of(local_zone, day, start + pattern.calls[at - 1].departure)
+    arrives = clock.moment_of(local_zone, day, start + pattern.calls[at].arrival)
+    arrives - leaves > 3h
+  }
+}
+
+proof fn legs_are_elapsed(sailing: Sailing, local_zone: Zone) {
+  spec calls = sailing.pattern.calls
+  claim has_long_gap(sailing, local_zone)
+    == any at in 1..calls.size { calls[at].arrival - calls[at - 1].departure > 180 }
+}
+
+proof fn long_gaps_step(origins: [Origin], last: Origin, local_zone: Zone) {
+  require last.rows.size > 0
+  claim lines_with_long_gaps(origins + [last], local_zone)
+    == lines_with_long_gaps(origins, local_zone)
+      + if has_long_gap(last.sailing, local_zone) { [last.rows[0].line] } else { [] }
+}
