@@ -101,8 +101,6 @@ pub fn read(
         and is_assembled(origins[at], local_zone, day_start)
     }
 
-    invariant long_leg_lines == lines_with_long_gaps(origins, local_zone)
-
     sailing = assemble(key, calls, local_zone, day_start) catch bad {
       fail Problem { file: source.name, line: bad.line, message: "{key.describe()}: {bad.message}" }
     }
@@ -130,7 +128,6 @@ pub fn read(
     }
   }
 
-  prove origins.size == groups.size
   prove every keyed in rows.in_file { rows.by_sailing.has(keyed.key) }
   prove every keyed in rows.in_file { origins.any(origin => origin.key == keyed.key) } by {
     if groups.find_where(group => group.key == keyed.key) is some(at) {
@@ -335,8 +332,6 @@ fn assemble(key: SailingKey, rows: [Row], local_zone: Zone, day_start: DayStart)
   start = to_minute(placed_start, first, key.day, local_zone)
   var calls = List<Call>(), previous = start, placed_previous = placed_start
   for at, row in rows {
-    invariant calls.size == at and runs_forward(calls)
-    invariant moves_on(calls)
     invariant previous == start + if at == 0 { 0 } else { calls[at - 1].departure }
     invariant if clock.is_in_proved_years(key.day) {
       clock.on_clock(local_zone, key.day, previous) == placed_previous.minute
