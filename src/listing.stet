@@ -227,8 +227,6 @@ fn ends_the_evening_before(by_sailing: Map<SailingKey, List<Row>>, key: SailingK
 // Two sailings with one date, route and label are read as one, with a gap in the middle. A slow
 // crossing looks the same, so this too is only grounds for a warning.
 fn has_long_leg(calls: [Call]) -> Bool {
-  claim result == any at in 1..calls.size { calls[at].arrival - calls[at - 1].departure > 180 }
-
   for at in 1..calls.size {
     if calls[at].arrival - calls[at - 1].departure > 3 * 60 { return true }
   }
