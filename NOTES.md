@@ -14,6 +14,9 @@
   one-step save of a folder can't keep a group or an access list. A swap of our own could, but it has
   to work beside `--out`, and so needs `may edit anything` in package.stet. Today the runtime denies
   every write but to `--out`, which guards rule 7. So the folder above is the one to share.
+- **Should a file with no closures get a line in the report?** It gets none, so that a header alone
+  changes nothing. But a closure that's appended to a header with no line end becomes more headings,
+  and then the file is read, closes nothing and isn't mentioned. That comes close to rule 15.
 
 ## Rules that must always hold
 1. Expanding the tables gives exactly the sailings that I listed, to the minute: none lost, none
