@@ -99,14 +99,35 @@ const lagoon_landings = """
   AIR,Aeroporto,45.5010,12.3383,
   MUR,Murano,45.4510,12.3505,
   FNO,Fondamente Nove,45.4430,12.3410,
+  OSP,Ospedale,45.4410,12.3450,drop-off
   SMA,San Marco,45.4327,12.3388,
   """
 
-// Saves a list as s.csv, and condenses it with landings that have no notes.
-fn condense_list(text: Str, more: Str = "") -> CommandResult {
-  write_file("landings.csv", lagoon_landings)
-  write_file("s.csv", text)
-  run_command(condensing("s.csv", more))
+// Saves a list as s.csv, its landings as landings.csv and any closures as c.csv, and condenses
+// them.
+fn condense_list(
+  list: Str,
+  landings_csv: Str = lagoon_landings,
+  closures_csv: Str? = none,
+  more: Str = "",
+) -> CommandResult {
+  write_file("s.csv", list)
+  write_file("landings.csv", landings_csv)
+  text = closures_csv else return run_command(condensing("s.csv", more))
+  write_file("c.csv", text)
+  run_command(condensing("s.csv", "--closures c.csv {more}"))
+}
+
+fn read_tables() -> List<Text> {
+  gtfs.Table.all.map(kind => read_file("feed/{kind.file_name()}") else panic("it was saved"))
+}
+
+// Saves the tables of day.csv, and expects `steps` to leave all eight as they are.
+fn expect_old_tables_after(steps: fn()) {
+  expect run_command(condensing("day.csv")).exit_code == 0
+  before = read_tables()
+  steps()
+  expect read_tables() == before
 }
 
 // Sunday's boat 7 is at the end of that day, 25 hours after Saturday's.
@@ -263,7 +284,7 @@ test "a sailing whose call numbers carry on under a new date is refused" with sc
 test "without its numbers it's two sailings, unnoticed if the day starts at 00:00" with scenarios {
   unnumbered = cut_at_midnight.lines().map(line => line.cut_last(',').0).join("\n")
   with_tool(() => {
-    expect condense_list(unnumbered, "--day-starts 00:00") == CommandResult {
+    expect condense_list(unnumbered, more: "--day-starts 00:00") == CommandResult {
       stdout: "Condensed 2 sailings into 2 patterns, with 0 repeating intervals and 2 single trips.\n",
     }
   })
@@ -291,12 +312,11 @@ test "the day's start and the time zone can be set" with scenarios {
 
 test "a mistake in the list leaves the old tables" with scenarios {
   with_tool(() => {
-    expect run_command(condensing("day.csv")).exit_code == 0
-    before = read_file("feed/stop_times.txt")
-    write_file("day.csv", day_boats.replace("09:10", "08:10"))
-    expect run_command(condensing("day.csv"))
-      == refusal(1, "day.csv:7: 2027-01-04 Blu 3: it reaches MUR before it leaves AIR")
-    expect read_file("feed/stop_times.txt") == before
+    expect_old_tables_after(() => {
+      write_file("day.csv", day_boats.replace("09:10", "08:10"))
+      expect run_command(condensing("day.csv"))
+        == refusal(1, "day.csv:7: 2027-01-04 Blu 3: it reaches MUR before it leaves AIR")
+    })
   })
 }
 
@@ -370,13 +390,12 @@ const sharing_advice =
 test "an --out that's shared with a group is left alone, with advice" with scenarios {
   mode = each(0o2750, 0o2775)
   with_tool(() => {
-    expect run_command(condensing("day.csv")).exit_code == 0
-    before = read_tables()
-    file_details.chown("feed", none, 50)
-    file_details.chmod("feed", mode)
-    expect run_command(condensing("night.csv"))
-      == refusal(3, "couldn't save the tables in feed: access is denied. {sharing_advice}")
-    expect read_tables() == before
+    expect_old_tables_after(() => {
+      file_details.chown("feed", none, 50)
+      file_details.chmod("feed", mode)
+      expect run_command(condensing("night.csv"))
+        == refusal(3, "couldn't save the tables in feed: access is denied. {sharing_advice}")
+    })
   })
 }
 
@@ -497,22 +516,6 @@ test "two runs at once act as if one ran after the other" with scenarios {
   with_tool(() => check_concurrent(condensing("day.csv"), condensing("night.csv"), busy: ["busy"]))
 }
 
-const closable_landings = """
-  landing,name,latitude,longitude,boarding
-  AIR,Aeroporto,45.5010,12.3383,
-  MUR,Murano,45.4510,12.3505,
-  OSP,Ospedale,45.4410,12.3450,drop-off
-  SMA,San Marco,45.4327,12.3388,
-  """
-
-// Saves a list as s.csv and its closures as c.csv, and condenses them.
-fn condense_closed(list_text: Str, closures_text: Str, more: Str = "") -> CommandResult {
-  write_file("landings.csv", closable_landings)
-  write_file("s.csv", list_text)
-  write_file("c.csv", closures_text)
-  run_command(condensing("s.csv", "--closures c.csv {more}"))
-}
-
 const high_tide = """
   date,route,sailing,landing,departure,boarding
   2027-01-09,Rossa,1,AIR,09:20,
@@ -548,7 +551,7 @@ const high_tide_closures = """
 test "a closure includes the time that it's from, and excludes the one that it's until"
     with scenarios {
   with_tool(() => {
-    expect condense_closed(high_tide, high_tide_closures) == CommandResult {
+    expect condense_list(high_tide, closures_csv: high_tide_closures) == CommandResult {
       stdout: """
         Condensed 8 sailings into 3 patterns, with 1 repeating interval and 5 single trips.
         Closure c.csv:2 covers 3 sailings: 2 on Blu, 1 on Rossa.
@@ -614,7 +617,7 @@ const night_tide_closures = """
 
 test "a closure is on a calendar date, and a waiting boat is judged twice" with scenarios {
   with_tool(() => {
-    expect condense_closed(night_tide, night_tide_closures) == CommandResult {
+    expect condense_list(night_tide, closures_csv: night_tide_closures) == CommandResult {
       stdout: """
         Condensed 4 sailings into 4 patterns, with 0 repeating intervals and 4 single trips.
         Read 2 sailings listed before 03:00 as after midnight, at the end of the listed day.
@@ -670,7 +673,7 @@ const fog_and_tide_closures = """
 
 test "where restrictions overlap, only what all of them allow is left" with scenarios {
   with_tool(() => {
-    expect condense_closed(fog_and_tide, fog_and_tide_closures) == CommandResult {
+    expect condense_list(fog_and_tide, closures_csv: fog_and_tide_closures) == CommandResult {
       stdout: """
         Condensed 4 sailings into 4 patterns, with 0 repeating intervals and 4 single trips.
         Closure c.csv:2 covers 2 sailings: 2 on Rossa.
@@ -723,21 +726,16 @@ test "a mistake in the closures is given with its line, and leaves the old table
     SMA,Blue,2027-01-09 10:00,2027-01-09 11:00,neither
     """
   with_tool(() => {
-    expect run_command(condensing("day.csv")).exit_code == 0
-    before = read_tables()
-    expect condense_closed(list_text, closures_text)
-      == refusal(1, "c.csv:3: route \"Blue\" isn't in the list of sailings")
-    expect read_tables() == before
+    expect_old_tables_after(() => {
+      expect condense_list(list_text, closures_csv: closures_text)
+        == refusal(1, "c.csv:3: route \"Blue\" isn't in the list of sailings")
+    })
   })
-}
-
-fn read_tables() -> List<Text> {
-  gtfs.Table.all.map(kind => read_file("feed/{kind.file_name()}") else panic("it was saved"))
 }
 
 test "closures that have only a header change nothing" with scenarios {
   with_tool(() => {
-    with_header = condense_closed(fog_and_tide, "landing,from,until,boarding")
+    with_header = condense_list(fog_and_tide, closures_csv: "landing,from,until,boarding")
     tables = read_tables()
     expect run_command(condensing("s.csv")) == with_header and read_tables() == tables
   })
@@ -767,7 +765,7 @@ test "in the hour that repeats, a closure covers just the boat that's there then
     AIR,2027-10-31 02:30+02:00,2027-10-31 02:15+01:00,drop-off
     """
   with_tool(() => {
-    expect condense_closed(list_text, closures_text) == CommandResult {
+    expect condense_list(list_text, closures_csv: closures_text) == CommandResult {
       stdout: """
         Condensed 2 sailings into 2 patterns, with 0 repeating intervals and 2 single trips.
         Read 2 sailings listed before 03:00 as after midnight, at the end of the listed day.
@@ -793,7 +791,7 @@ test "the lines about closures come last, and give the lowest line of a first ca
     """
   closures_text = "landing,from,until,boarding\n,2026-10-01 00:00,2027-04-01 00:00,pick-up"
   with_tool(() => {
-    expect condense_closed(list_text, closures_text).stdout == """
+    expect condense_list(list_text, closures_csv: closures_text).stdout == """
       Condensed 4 sailings into 3 patterns, with 0 repeating intervals and 4 single trips.
       Read 1 sailing listed before 03:00 as after midnight, at the end of the listed day.
       Check 1 sailing that may continue the evening before's under a new date, first at s.csv:4.
@@ -807,7 +805,7 @@ test "the lines about closures come last, and give the lowest line of a first ca
 test "those lines name both files as they were given, on one line" with scenarios {
   (given, shown) = each(("./lists/./my ", "./lists/./my "), ("a\n", "a "))
   with_tool(() => {
-    write_file("landings.csv", closable_landings)
+    write_file("landings.csv", lagoon_landings)
     write_file(given.replace("./", "") + "s.csv", high_tide)
     write_file(given.replace("./", "") + "c.csv", high_tide_closures)
     lines = run_command(condensing("'{given}s.csv'", "--closures '{given}c.csv'")).stdout.lines()
@@ -819,7 +817,8 @@ test "those lines name both files as they were given, on one line" with scenario
 test "a closure that's over before a waiting boat leaves doesn't cover it" with scenarios {
   closures_text = "landing,from,until,boarding\nMUR,2027-01-09 23:56,2027-01-10 00:05,neither"
   with_tool(() => {
-    expect condense_closed(night_tide, closures_text).stdout.ends_with("covers 0 sailings.\n")
+    expect condense_list(night_tide, closures_csv: closures_text).stdout
+      .ends_with("covers 0 sailings.\n")
     tables = read_tables()
     expect run_command(condensing("s.csv")).exit_code == 0 and read_tables() == tables
   })
@@ -845,13 +844,6 @@ const certosa_boats = """
   2027-01-11,Blu,3,SMA,09:55,
   """
 
-// Saves landings as landings.csv and a list as s.csv, and condenses them.
-fn condense_at(landings_csv: Str, list_text: Str, more: Str = "") -> CommandResult {
-  write_file("landings.csv", landings_csv)
-  write_file("s.csv", list_text)
-  run_command(condensing("s.csv", more))
-}
-
 // Each row of stop_times.txt, as its landing, pickup_type and drop_off_type.
 fn published_codes() -> List<Text> {
   text = read_file("feed/stop_times.txt") else panic("it was saved")
@@ -863,7 +855,7 @@ fn published_codes() -> List<Text> {
 
 test "a marked landing is published as on request, and expands like any other" with scenarios {
   with_tool(() => {
-    expect condense_at(certosa_landings, certosa_boats) == CommandResult {
+    expect condense_list(certosa_boats, certosa_landings) == CommandResult {
       stdout: "Condensed 3 sailings into 1 pattern, with 1 repeating interval and 0 single trips.\n",
     }
 
@@ -900,7 +892,7 @@ test "a first and a last call are on request too, and the list's request is a no
     2027-01-11,Verde,1,CER,00:20,,
     """
   with_tool(() => {
-    expect condense_at(landings_csv, list_text) == CommandResult {
+    expect condense_list(list_text, landings_csv) == CommandResult {
       stdout: """
         Condensed 1 sailing into 1 pattern, with 0 repeating intervals and 1 single trip.
 
@@ -924,19 +916,17 @@ test "a mark doesn't lift what its landing or a row forbids" with scenarios {
     (Text(certosa_landings), certosa_boats.replace("35,", "35,{word}").replace("05,", "05,{word}")),
   )
   with_tool(() => {
-    expect condense_at(landings_csv, list_text).exit_code == 0
+    expect condense_list(list_text, landings_csv).exit_code == 0
     expect published_codes() == ["AIR 0 0", codes, "SMA 0 0"]
   })
 }
 
 test "a mark doesn't lift a closure, and the closures' request is a note" with scenarios {
   (word, codes) = each(("drop-off", "CER 1 3"), ("pick-up", "CER 2 1"), ("neither", "CER 1 1"))
+  closures_text =
+    "landing,from,until,boarding,request\nCER,2027-01-11 08:00,2027-01-11 09:00,{word},no"
   with_tool(() => {
-    write_file(
-      "c.csv",
-      "landing,from,until,boarding,request\nCER,2027-01-11 08:00,2027-01-11 09:00,{word},no",
-    )
-    expect condense_at(certosa_landings, certosa_boats, "--closures c.csv").stdout
+    expect condense_list(certosa_boats, certosa_landings, closures_text).stdout
       .ends_with("request: no\n  CER from 2027-01-11 08:00 until 2027-01-11 09:00\n")
     expect published_codes().filter(row => row.starts_with("CER")) == [codes, "CER 2 3", "CER 2 3"]
   })
@@ -944,11 +934,12 @@ test "a mark doesn't lift a closure, and the closures' request is a note" with s
 
 test "a mistaken request is given with its line, and leaves the old tables" with scenarios {
   with_tool(() => {
-    expect run_command(condensing("day.csv")).exit_code == 0
-    before = read_tables()
-    expect condense_at(certosa_landings + "\nBAC,Bacini,45.4410,12.3600,,at night", certosa_boats)
-      == refusal(1, "landings.csv:5: request \"at night\" isn't yes or no")
-    expect read_tables() == before
+    expect_old_tables_after(() => {
+      expect condense_list(
+        certosa_boats,
+        certosa_landings + "\nBAC,Bacini,45.4410,12.3600,,at night",
+      ) == refusal(1, "landings.csv:5: request \"at night\" isn't yes or no")
+    })
   })
 }
 
@@ -1034,14 +1025,14 @@ test "ditto marks in any of the three files are refused, and leave the old table
   (file, text) =
     each(("s.csv", one_boat), ("c.csv", three_closures), ("landings.csv", three_landings))
   with_tool(() => {
-    expect condense_closed(one_boat, three_closures).exit_code == 0
-    before = read_tables()
-    write_file(file, text.replace("same", "\""))
-    expect run_command(condensing("s.csv", "--closures c.csv")) == refusal(
-      1,
-      "{file}:3: a cell runs on over the next line: look for a stray quote mark, such as a ditto",
-    )
-    expect read_tables() == before
+    expect condense_list(one_boat, closures_csv: three_closures).exit_code == 0
+    expect_old_tables_after(() => {
+      write_file(file, text.replace("same", "\""))
+      expect run_command(condensing("s.csv", "--closures c.csv")) == refusal(
+        1,
+        "{file}:3: a cell runs on over the next line: look for a stray quote mark, such as a ditto",
+      )
+    })
   })
 }
 
@@ -1095,7 +1086,7 @@ test "a sailing with over three hours between two calls is published, with a war
     with scenarios {
   closures_text = "landing,from,until,boarding\nMUR,2027-01-09 09:00,2027-01-09 10:00,both"
   with_tool(() => {
-    expect condense_closed(reused_labels, closures_text) == CommandResult {
+    expect condense_list(reused_labels, closures_csv: closures_text) == CommandResult {
       stdout: """
         Condensed 5 sailings into 5 patterns, with 0 repeating intervals and 5 single trips.
         Read 1 sailing listed before 03:00 as after midnight, at the end of the listed day.
@@ -1156,11 +1147,10 @@ test "a doubled row is refused at its second line, and leaves the old tables" wi
     2027-01-09,Blu,1,SMA,09:50,
     """
   with_tool(() => {
-    expect run_command(condensing("day.csv")).exit_code == 0
-    before = read_tables()
-    expect condense_list(text)
-      == refusal(1, "s.csv:4: 2027-01-09 Blu 1: it calls at MUR twice at the same moment")
-    expect read_tables() == before
+    expect_old_tables_after(() => {
+      expect condense_list(text)
+        == refusal(1, "s.csv:4: 2027-01-09 Blu 1: it calls at MUR twice at the same moment")
+    })
   })
 }
 
@@ -1345,38 +1335,36 @@ fn model_notes(rows: [ModelRow]) -> List<Text> {
   notes
 }
 
-// The warning, if any, about boats that are listed before 03:00 and whose namesakes were at their
-// last landing between noon and midnight.
-fn model_warning(rows: [ModelRow]) -> List<Text> {
+fn model_count(count: Int) -> Text {
+  if count == 1 { "1 sailing" } else { "{count} sailings" }
+}
+
+// The warning, if any, about the sailings whose first calls `is_counted` picks.
+fn model_warning(rows: [ModelRow], reason: Str, is_counted: fn(ModelRow) -> Bool) -> List<Text> {
+  var lines = List<Int>()
+  for at, row in rows {
+    if row.call == 0 and is_counted(row) { lines.push(at + 2) }
+  }
+
+  if lines.is_empty() { return [] }
+  ["Check {model_count(lines.size)} {reason}, first at s.csv:{lines[0]}."]
+}
+
+// Boats that are listed before 03:00, and whose namesakes were at their last landing between noon
+// and midnight.
+fn model_may_continue(rows: [ModelRow]) -> List<Text> {
   ended_late = rows
     .filter(row => row.is_last and [row.arrival, row.departure].any(at => "12:00" <= at <= "23:59"))
     .map(row => row.sailing)
-  var lines = List<Int>()
-  for at, row in rows {
-    if row.call == 0 and row.departure < "03:00" and ended_late.has(row.namesake) {
-      lines.push(at + 2)
-    }
-  }
-
-  if lines.is_empty() { return [] }
-  count = if lines.size == 1 { "1 sailing" } else { "{lines.size} sailings" }
-  [
-    "Check {count} that may continue the evening before's under a new date, first at list.csv:{lines[0]}.",
-  ]
+  model_warning(rows, "that may continue the evening before's under a new date", first => {
+    first.departure < "03:00" and ended_late.has(first.namesake)
+  })
 }
 
-// The warning, if any, about boats that take over three hours to get from one landing to the next.
+// Boats that take over three hours to get from one landing to the next.
 fn model_long_legs(rows: [ModelRow]) -> List<Text> {
   slow = rows.filter(row => row.call > 0 and row.stop.sails is :longer).map(row => row.sailing)
-  var lines = List<Int>()
-  for at, row in rows {
-    if row.call == 0 and slow.has(row.sailing) { lines.push(at + 2) }
-  }
-
-  if lines.is_empty() { return [] }
-  [
-    "Check {model_count(lines.size)} with over three hours between two calls, first at list.csv:{lines[0]}.",
-  ]
+  model_warning(rows, "with over three hours between two calls", first => slow.has(first.sailing))
 }
 
 // The report's lines above the notes, after those that begin with "Condensed" and "Read".
@@ -1417,11 +1405,9 @@ test "any list comes back from its tables, and its notes and doubtful boats are 
     .flat_map(calls => calls)
     .sorted_by(row => if numbers_calls { Int(row.stop.place_in_file) } else { row.call })
   with_tool(() => {
-    write_file("landings.csv", piers_text)
-    write_file("list.csv", model_list(rows, numbers_calls))
-    condensed = run_command(condensing("list.csv"))
+    condensed = condense_list(model_list(rows, numbers_calls), piers_text)
     expect condensed.exit_code == 0 and condensed.stderr == ""
-    expect reported_warnings(condensed.stdout) == model_warning(rows) + model_long_legs(rows)
+    expect reported_warnings(condensed.stdout) == model_may_continue(rows) + model_long_legs(rows)
     expect reported_notes(condensed.stdout).sorted() == model_notes(rows).sorted()
     expect expanded_sailings(run_command("expand feed").stdout).sorted()
       == listed.map(calls => calls.map(row => row.expanded)).sorted()
@@ -1435,7 +1421,7 @@ test "any list is refused at its first doubled row, and accepted if it has none"
 ) with scenarios {
   rows = model_sailings(others + [one], may_double: true).flat_map(calls => calls)
   with_tool(() => {
-    condensed = condense_at(piers_text, model_list(rows, numbers_calls))
+    condensed = condense_list(model_list(rows, numbers_calls), piers_text)
     if rows.find_where(row => row.is_doubled) is some(at) {
       complaint = "it calls at {rows[at].stop.pier.name} twice at the same moment"
       expect condensed == refusal(1, "s.csv:{at + 2}: {rows[at].sailing}: {complaint}")
@@ -1504,10 +1490,6 @@ fn ModelRow.retyped(self, all: [ModelClosure]) -> ModelRow {
   ModelRow { ..self, stop, cells: "{@cells.cut_last(',').0},{stop.boarding_word()}" }
 }
 
-fn model_count(count: Int) -> Text {
-  if count == 1 { "1 sailing" } else { "{count} sailings" }
-}
-
 fn model_coverage(line: Int, closure: ModelClosure, listed: [List<ModelRow>]) -> Text {
   covered = listed.filter(calls => {
     calls.any(row => closure.has(row, row.arrives_at) or closure.has(row, row.leaves_at))
@@ -1530,19 +1512,9 @@ fn model_has_ride(rows: [ModelRow], sailing: Str) -> Bool {
 }
 
 fn model_lost_rides(rows: [ModelRow], retyped: [ModelRow]) -> List<Text> {
-  var lines = List<Int>()
-  for at, row in rows {
-    if row.call == 0
-        and model_has_ride(rows, row.sailing)
-        and not model_has_ride(retyped, row.sailing) {
-      lines.push(at + 2)
-    }
-  }
-
-  if lines.is_empty() { return [] }
-  [
-    "Check {model_count(lines.size)} that closures leave with no ride, first at list.csv:{lines[0]}.",
-  ]
+  model_warning(rows, "that closures leave with no ride", first => {
+    model_has_ride(rows, first.sailing) and not model_has_ride(retyped, first.sailing)
+  })
 }
 
 fn opening_lines(printed: Str) -> List<Text> {
@@ -1559,15 +1531,13 @@ test "any closures give the tables of the retyped list, and the report says what
   all = tides.map(tide => tide.closure(rows))
   retyped = rows.map(row => row.retyped(all))
   with_tool(() => {
-    write_file("landings.csv", piers_text)
-    write_file("list.csv", model_list(retyped, numbers_calls: true))
-    var expected = opening_lines(run_command(condensing("list.csv")).stdout)
+    by_hand = condense_list(model_list(retyped, numbers_calls: true), piers_text)
+    var expected = opening_lines(by_hand.stdout)
     tables = read_tables()
     for at, closure in all { expected.push(model_coverage(at + 2, closure, listed)) }
 
-    write_file("list.csv", model_list(rows, numbers_calls: true))
-    write_file("c.csv", model_closures(all))
-    condensed = run_command(condensing("list.csv", "--closures c.csv"))
+    condensed =
+      condense_list(model_list(rows, numbers_calls: true), piers_text, model_closures(all))
     expect condensed.exit_code == 0 and condensed.stderr == ""
     expect read_tables() == tables
     expect opening_lines(condensed.stdout) == expected + model_lost_rides(rows, retyped)
@@ -1612,19 +1582,19 @@ test "any marks change just their landings' codes, and come back with the expand
   rows = model_sailings(others + [one]).flat_map(calls => calls)
   marked = Pier.all.filter(pier => requests[Int(pier)] is :yes).map(pier => pier.name)
   with_tool(() => {
-    write_file("c.csv", model_closures(tides.map(tide => tide.closure(rows))))
+    closures_text = model_closures(tides.map(tide => tide.closure(rows)))
     list_text = model_list(rows, numbers_calls: false)
-    unmarked = condense_at(piers_text, list_text, "--closures c.csv")
+    unmarked = condense_list(list_text, piers_text, closures_text)
     expect unmarked.exit_code == 0
     var tables = read_tables()
     edit stop_times = tables[Int(gtfs.Table.stop_times)]
     stop_times = model_marked(stop_times, marked)
 
-    expect condense_at(piers_with(requests), list_text, "--closures c.csv") == unmarked
+    expect condense_list(list_text, piers_with(requests), closures_text) == unmarked
     expect read_tables() == tables
 
     expanded = run_command("expand feed").stdout
-    expect condense_at(piers_with(requests), expanded).exit_code == 0
+    expect condense_list(expanded, piers_with(requests)).exit_code == 0
     expect read_tables() == tables
   })
 }
