@@ -61,7 +61,7 @@ test "boarding or getting off on request is allowed" {
   expect expand(edited(:stop_times, "MUR,2,1,0", "MUR,2,1,{drop_off}")) == sample_sailings()
 }
 
-test "any other code for boarding or getting off is refused" {
+test "a code for boarding or getting off that isn't 0 to 3 is refused" {
   code = each("4", "-1", "02", "23", "", "yes")
   expect problem_after(:stop_times, "2,1,0", "2,{code},0")
     == "stop_times.txt:3: pickup_type \"{code}\" isn't 0, 1, 2 or 3"

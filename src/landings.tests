@@ -90,7 +90,7 @@ test "yes marks a landing, no or a blank doesn't, and neither is a note" {
   expect landings.notes.is_empty()
 }
 
-test "any other request is refused" {
+test "a request that isn't yes, no or blank is refused" {
   cell = each("y", "sì", "1", "true", "yes please", "none")
   expect read_with_request(cell) fails sheet.Problem { line: some(2), .. }
 }

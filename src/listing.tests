@@ -59,7 +59,7 @@ test "a boat that leaves after midnight stays with its service day" {
     == "2027-01-04 24:05: A -7/0 both, B 185/185 both"
 }
 
-test "a sailing whose date changes at midnight is read as two, and the second is doubtful" {
+test "a sailing whose date changes at midnight is read as two, with a warning" {
   text = """
     {header}
     2027-01-04,Blu,N,A,,23:40,
@@ -76,7 +76,7 @@ test "a sailing whose date changes at midnight is read as two, and the second is
   }
 }
 
-test "so is one whose date changes while the boat waits at a landing" {
+test "a sailing whose date changes while it waits at a landing is read as two, with a warning" {
   listing = read_text("""
     {header}
     2027-01-04,Blu,N,A,,23:40,
@@ -87,7 +87,7 @@ test "so is one whose date changes while the boat waits at a landing" {
   expect listing.sailings.size == 2 and listing.doubtful_lines == [4]
 }
 
-test "a night boat is doubtful if its namesake's last call was from noon to midnight" {
+test "a night boat may continue its namesake if that one's last call was from noon to midnight" {
   (last_call, is_doubtful) = each(
     (",11:59", false),
     (",12:00", true),

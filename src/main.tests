@@ -161,7 +161,8 @@ test "a night boat with the evening before's label is published, with a warning"
   })
 }
 
-test "the warning counts just those boats, and comes before the notes" with scenarios {
+test "just the boats that may continue the evening before's are counted, above the notes"
+    with scenarios {
   text = """
     date,route,sailing,landing,departure,boarding,note
     2027-01-10,Blu,9,AIR,00:45,,
@@ -195,7 +196,8 @@ test "the warning counts just those boats, and comes before the notes" with scen
   })
 }
 
-test "the warning gives the line of a boat's first call, and not its first row" with scenarios {
+test "a night boat's warning gives the line of its first call, and not its first row"
+    with scenarios {
   text = """
     date,route,sailing,landing,departure,boarding,call
     2027-01-09,Blu,7,AIR,23:15,,1
@@ -215,7 +217,7 @@ test "the warning gives the line of a boat's first call, and not its first row" 
   })
 }
 
-test "of several boats, the warning gives the lowest line that holds a first call" with scenarios {
+test "a warning about several night boats gives the lowest line of a first call" with scenarios {
   text = """
     date,route,sailing,landing,departure,boarding,call
     2027-01-10,Blu,7,SMA,00:55,,2
@@ -234,7 +236,7 @@ test "of several boats, the warning gives the lowest line that holds a first cal
   })
 }
 
-test "the warning names the file as it was given, on one line" with scenarios {
+test "a night boat's warning names the list as it was given, on one line" with scenarios {
   (given, shown) =
     each(("./lists/./my boats.csv", "./lists/./my boats.csv"), ("a\nb.csv", "a b.csv"))
   with_tool(() => {
@@ -244,7 +246,7 @@ test "the warning names the file as it was given, on one line" with scenarios {
   })
 }
 
-test "a night boat on another route gets no warning" with scenarios {
+test "a night boat with a label from another route's evening gets no warning" with scenarios {
   with_tool(() => {
     expect condense_list(two_sevens.replace("10,Blu", "10,Rossa")) == CommandResult {
       stdout: """
@@ -281,7 +283,8 @@ test "a sailing whose call numbers carry on under a new date is refused" with sc
   })
 }
 
-test "without its numbers it's two sailings, unnoticed if the day starts at 00:00" with scenarios {
+test "unnumbered calls that change date are two sailings, unnoticed if days start at 00:00"
+    with scenarios {
   unnumbered = cut_at_midnight.lines().map(line => line.cut_last(',').0).join("\n")
   with_tool(() => {
     expect condense_list(unnumbered, more: "--day-starts 00:00") == CommandResult {
@@ -358,7 +361,7 @@ test "any option that's given twice is refused, even with the same value" with s
   })
 }
 
-test "so is a second list, or a second folder to expand" with scenarios {
+test "a second list, or a second folder to expand, is refused" with scenarios {
   with_tool(() => {
     expect run_command(condensing("day.csv", "night.csv")).exit_code == 2
     expect read_file("feed/agency.txt") is none
@@ -399,7 +402,7 @@ test "an --out that's shared with a group is left alone, with advice" with scena
   })
 }
 
-test "whatever owners and modes --out has, a run replaces it or gives that advice" with scenarios {
+test "whatever owners and modes --out has, a run replaces it or says what to share" with scenarios {
   (user, group) = (each(0, 1000), each(0, 50))
   mode = each(0o755, 0o2750, 0o700, 0o500, 0o300)
   mode_above = each(0o755, 0o555)
@@ -802,7 +805,7 @@ test "the lines about closures come last, and give the lowest line of a first ca
   })
 }
 
-test "those lines name both files as they were given, on one line" with scenarios {
+test "the lines about closures name both files as they were given, on one line" with scenarios {
   (given, shown) = each(("./lists/./my ", "./lists/./my "), ("a\n", "a "))
   with_tool(() => {
     write_file("landings.csv", lagoon_landings)
@@ -1036,7 +1039,7 @@ test "ditto marks in any of the three files are refused, and leave the old table
   })
 }
 
-test "other notes may have several lines, be a quote mark or begin with a comma" with scenarios {
+test "a quoted note may have several lines, be a quote mark or begin with a comma" with scenarios {
   text = """
     date,route,sailing,landing,departure,boarding,note
     2027-01-09,Blu,1,AIR,09:00,,"Acqua alta, 120 cm
@@ -1118,7 +1121,7 @@ test "a sailing with over three hours between two calls is published, with a war
   })
 }
 
-test "the three hours are those that really pass, on the nights when the clocks change"
+test "a long leg is timed by the hours that really pass, on the nights when the clocks change"
     with scenarios {
   text = """
     date,route,sailing,landing,departure,boarding
@@ -1393,7 +1396,7 @@ fn expanded_sailings(printed: Str) -> List<List<Text>> {
   sailings.values()
 }
 
-test "any list comes back from its tables, and its notes and doubtful boats are reported" (
+test "any list comes back from its tables, and its notes and warnings are reported" (
   one: Boat,
   others: MoreBoats,
   numbers_calls: Bool,

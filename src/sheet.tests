@@ -135,7 +135,7 @@ test "a cell of several lines is a mistake just if it begins with a line break o
   }
 }
 
-test "that holds in the header, in a row that's otherwise blank, and before cells are counted" {
+test "a ditto mark is refused in the header, in a blank row, and before cells are counted" {
   (text, line) =
     each(("id,\"\na,\"\nb,", 1), ("id,note\n,\"\n\"\na,", 2), ("id,note\n\",\na,\"", 2))
   expect outcome(text).starts_with("in.csv:{line}: ") and outcome(text).contains("stray quote mark")
