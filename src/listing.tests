@@ -277,3 +277,13 @@ test "what can't be a sailing is refused" {
     == "in:2: date \"2027-02-29\" isn't a date such as 2027-07-17"
   expect outcome(header.replace("boarding", "bording")) == "in:1: there's no column named boarding"
 }
+
+test "of a call's two wrong times, the arrival is reported, unless it's the first call" {
+  skipped = "doesn't exist on that day, because the clocks go forward"
+  expect one_sailing(["A,02:10,02:20,", "B,,03:10,"], "2027-03-27")
+    == "in:2: 2027-03-27 Blu 1: 26:20 {skipped}"
+  expect one_sailing(["A,,03:30,", "B,26:10,26:20,"], "2027-03-27")
+    == "in:3: 2027-03-27 Blu 1: 26:10 {skipped}"
+  expect one_sailing(["A,,10:20,", "B,10:10,10:05,"])
+    == "in:3: 2027-01-04 Blu 1: it reaches B before it leaves A"
+}

@@ -33,6 +33,13 @@ pub const lagoon_landings = """
   SMA,San Marco,45.4327,12.3388,
   """
 
+pub const drop_off_at_murano = """
+  landing,name,latitude,longitude,boarding
+  AIR,Aeroporto,45.5010,12.3383,
+  MUR,Murano,45.4510,12.3505,drop-off
+  SMA,San Marco,45.4327,12.3388,
+  """
+
 pub const high_tide_closures = """
   landing,from,until,boarding,note
   MUR,2027-01-09 09:15,2027-01-09 10:15,neither,Acqua alta

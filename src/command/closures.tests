@@ -1,7 +1,8 @@
 // What closures do to the tables, and what the report says about them.
 import server/scenarios { CommandResult, run_command, write_file }
 import ../main {
-  condense_list, condensing, high_tide_closures, lagoon_landings, read_tables, with_tool,
+  condense_list, condensing, drop_off_at_murano, high_tide_closures, lagoon_landings, read_tables,
+  with_tool,
 }
 
 const high_tide = """
@@ -262,6 +263,35 @@ test "the lines about closures come last, and give the lowest line of a first ca
       Check 4 sailings that closures leave with no ride, first at s.csv:3.
 
       """
+  })
+}
+
+test "a report has every kind of line in order, and a closure for Blu misses blu" with scenarios {
+  list_text = """
+    date,route,sailing,landing,departure,boarding
+    2027-01-09,Blu,7,AIR,23:15,
+    2027-01-09,Blu,7,SMA,23:55,
+    2027-01-09,blu,1,AIR,08:00,
+    2027-01-09,blu,1,SMA,11:01,
+    2027-01-10,Blu,7,AIR,00:15,
+    2027-01-10,Blu,7,SMA,00:55,
+    """
+  closures_text = """
+    landing,route,from,until,boarding
+    ,Blu,2027-01-09 06:00,2027-01-10 00:00,neither
+    """
+  with_tool(() => {
+    expect condense_list(list_text, drop_off_at_murano, closures_text) == CommandResult {
+      stdout: """
+        Condensed 3 sailings into 3 patterns, with 0 repeating intervals and 3 single trips.
+        Read 1 sailing listed before 03:00 as after midnight, at the end of the listed day.
+        Check 1 sailing that may continue the evening before's under a new date, first at s.csv:6.
+        Check 1 sailing with over three hours between two calls, first at s.csv:4.
+        Closure c.csv:2 covers 1 sailing: 1 on Blu.
+        Check 1 sailing that closures leave with no ride, first at s.csv:2.
+
+        """,
+    }
   })
 }
 

@@ -1,6 +1,9 @@
-// A mistake in the data is given with its line, and leaves the old tables.
-import server/scenarios { run_command, write_file }
-import ../main { condense_list, condensing, day_boats, expect_old_tables_after, refusal, with_tool }
+// Which mistake is reported, on which line, and that it leaves the old tables.
+import server/scenarios { read_file, run_command, write_file }
+import ../main {
+  condense_list, condensing, day_boats, drop_off_at_murano, expect_old_tables_after, refusal,
+  with_tool,
+}
 
 test "a mistake in the list leaves the old tables" with scenarios {
   with_tool(() => {
@@ -80,5 +83,36 @@ test "ditto marks in any of the three files are refused, and leave the old table
         "{file}:3: a cell runs on over the next line: look for a stray quote mark, such as a ditto",
       )
     })
+  })
+}
+
+test "a missing file is reported before a mistake in another" with scenarios {
+  text = """
+    date,route,sailing,landing,departure,boarding
+    2027-01-09,Blu,1,AIR,08:00,
+    2027-01-09,Blu,1,LID,08:40,
+    """
+  with_tool(() => {
+    expect condense_list(text, drop_off_at_murano, more: "--closures missing.csv")
+      == refusal(2, "missing.csv: no such file or folder")
+    expect read_file("feed/agency.txt") is none
+  })
+}
+
+test "call numbers that carry on are reported before a later sailing's mistake" with scenarios {
+  text = """
+    date,route,sailing,landing,departure,boarding,call
+    2027-01-09,Blu,N,AIR,23:40,,1
+    2027-01-09,Blu,N,MUR,23:55,,2
+    2027-01-10,Blu,N,SMA,00:10,,3
+    2027-01-10,Blu,N,AIR,00:40,,4
+    2027-01-10,Blu,1,AIR,08:00,,1
+    """
+  with_tool(() => {
+    expect condense_list(text, drop_off_at_murano) == refusal(
+      1,
+      "s.csv:4: 2027-01-10 Blu N: its call numbers carry on from the date before's sailing: give it that date, or if it's a separate one, give it another label",
+    )
+    expect read_file("feed/agency.txt") is none
   })
 }

@@ -24,6 +24,20 @@ test "an input with a table's name isn't replaced" with scenarios {
   })
 }
 
+test "an --out that ends in a dot is refused before a list's mistake just if it's missing"
+    with scenarios {
+  advice =
+    "--out can't end in \".\" or \"..\": name the folder from outside it, in the folder above"
+  with_tool(() => {
+    write_file("empty.csv", "")
+    expect run_command(condensing("empty.csv").replace("feed", "feed/.")) == refusal(2, advice)
+    expect run_command(condensing("day.csv")).exit_code == 0
+    expect run_command(condensing("empty.csv").replace("feed", "feed/."))
+      == refusal(1, "empty.csv: it's empty")
+    expect run_command(condensing("day.csv").replace("feed", "feed/.")) == refusal(2, advice)
+  })
+}
+
 test "a folder that can't be made is named" with scenarios {
   with_tool(() => {
     expect run_command(condensing("day.csv").replace("feed", "missing/feed"))

@@ -1,6 +1,6 @@
 // What `condense` writes in the tables, and what `expand` reads back from them.
 import server/scenarios { CommandResult, read_file, run_command, write_file }
-import ../main { condense_list, condensing, landings_text, refusal, with_tool }
+import ../main { condense_list, condensing, drop_off_at_murano, landings_text, refusal, with_tool }
 
 test "condense writes the tables, and a later run replaces them all" with scenarios {
   with_tool(() => {
@@ -57,6 +57,119 @@ test "expand prints the list that was condensed" with scenarios {
     write_file("awkward.csv", awkward_boats)
     expect run_command(condensing("awkward.csv")).exit_code == 0
     expect run_command("expand feed") == CommandResult { stdout: awkward_boats }
+  })
+}
+
+test "a gap, a missing week and a relief boat all come back from the tables" with scenarios {
+  text = """
+    date,route,sailing,landing,departure,boarding
+    2027-01-25,Blu,b1,AIR,08:00,
+    2027-01-25,Blu,b1,MUR,08:30,
+    2027-01-25,Blu,b2,AIR,08:20,
+    2027-01-25,Blu,b2,MUR,08:50,
+    2027-01-25,Blu,b3,AIR,08:40,
+    2027-01-25,Blu,b3,MUR,09:10,
+    2027-01-25,Blu,b4,AIR,09:20,
+    2027-01-25,Blu,b4,MUR,09:50,
+    2027-01-04,Blu,b1,AIR,08:00,
+    2027-01-04,Blu,b1,MUR,08:30,
+    2027-01-04,Blu,b2,AIR,08:20,
+    2027-01-04,Blu,b2,MUR,08:50,
+    2027-01-04,Blu,b3,AIR,08:40,
+    2027-01-04,Blu,b3,MUR,09:10,
+    2027-01-04,Blu,b4,AIR,09:20,
+    2027-01-04,Blu,b4,MUR,09:50,
+    2027-01-11,Blu,b1,AIR,08:00,
+    2027-01-11,Blu,b1,MUR,08:30,
+    2027-01-11,Blu,b2,AIR,08:20,
+    2027-01-11,Blu,b2,MUR,08:50,
+    2027-01-11,Blu,b3,AIR,08:40,
+    2027-01-11,Blu,b3,MUR,09:10,
+    2027-01-11,Blu,b4,AIR,09:20,
+    2027-01-11,Blu,b4,MUR,09:50,
+    2027-01-11,Blu,b5,AIR,08:20,
+    2027-01-11,Blu,b5,MUR,08:50,
+    """
+  with_tool(() => {
+    expect condense_list(text, drop_off_at_murano) == CommandResult {
+      stdout: """
+        Condensed 13 sailings into 1 pattern, with 1 repeating interval and 2 single trips.
+
+        """,
+    }
+
+    expect run_command("expand feed") == CommandResult {
+      stdout: """
+        date,route,sailing,landing,arrival,departure,boarding
+        2027-01-04,Blu,1,AIR,08:00,08:00,both
+        2027-01-04,Blu,1,MUR,08:30,08:30,drop-off
+        2027-01-04,Blu,2,AIR,08:20,08:20,both
+        2027-01-04,Blu,2,MUR,08:50,08:50,drop-off
+        2027-01-04,Blu,3,AIR,08:40,08:40,both
+        2027-01-04,Blu,3,MUR,09:10,09:10,drop-off
+        2027-01-04,Blu,4,AIR,09:20,09:20,both
+        2027-01-04,Blu,4,MUR,09:50,09:50,drop-off
+        2027-01-11,Blu,1,AIR,08:00,08:00,both
+        2027-01-11,Blu,1,MUR,08:30,08:30,drop-off
+        2027-01-11,Blu,2,AIR,08:20,08:20,both
+        2027-01-11,Blu,2,MUR,08:50,08:50,drop-off
+        2027-01-11,Blu,3,AIR,08:20,08:20,both
+        2027-01-11,Blu,3,MUR,08:50,08:50,drop-off
+        2027-01-11,Blu,4,AIR,08:40,08:40,both
+        2027-01-11,Blu,4,MUR,09:10,09:10,drop-off
+        2027-01-11,Blu,5,AIR,09:20,09:20,both
+        2027-01-11,Blu,5,MUR,09:50,09:50,drop-off
+        2027-01-25,Blu,1,AIR,08:00,08:00,both
+        2027-01-25,Blu,1,MUR,08:30,08:30,drop-off
+        2027-01-25,Blu,2,AIR,08:20,08:20,both
+        2027-01-25,Blu,2,MUR,08:50,08:50,drop-off
+        2027-01-25,Blu,3,AIR,08:40,08:40,both
+        2027-01-25,Blu,3,MUR,09:10,09:10,drop-off
+        2027-01-25,Blu,4,AIR,09:20,09:20,both
+        2027-01-25,Blu,4,MUR,09:50,09:50,drop-off
+
+        """,
+    }
+  })
+}
+
+test "night boats come back from the tables in another zone, with another day's start"
+    with scenarios {
+  text = """
+    date,route,sailing,landing,departure,boarding
+    2027-11-06,Notte,a,AIR,01:40-04:00,
+    2027-11-06,Notte,a,SMA,01:10-05:00,
+    2027-11-06,Notte,b,AIR,03:30,
+    2027-11-06,Notte,b,SMA,04:00,
+    2027-11-06,Notte,c,AIR,04:00,
+    2027-11-06,Notte,c,SMA,04:30,
+    """
+  with_tool(() => {
+    expect condense_list(
+      text,
+      drop_off_at_murano,
+      more: "--timezone America/New_York --day-starts 04:00",
+    )
+      == CommandResult {
+        stdout: """
+          Condensed 3 sailings into 1 pattern, with 0 repeating intervals and 3 single trips.
+          Read 2 sailings listed before 04:00 as after midnight, at the end of the listed day.
+
+          """,
+      }
+
+    expect run_command("expand feed") == CommandResult {
+      stdout: """
+        date,route,sailing,landing,arrival,departure,boarding
+        2027-11-06,Notte,1,AIR,04:00,04:00,both
+        2027-11-06,Notte,1,SMA,04:30,04:30,both
+        2027-11-06,Notte,2,AIR,25:40-04:00,25:40-04:00,both
+        2027-11-06,Notte,2,SMA,25:10-05:00,25:10-05:00,both
+        2027-11-06,Notte,3,AIR,27:30,27:30,both
+        2027-11-06,Notte,3,SMA,28:00,28:00,both
+
+        """,
+    }
   })
 }
 
