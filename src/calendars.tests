@@ -1,6 +1,4 @@
-fn day(text: Str) -> Day {
-  (time.Date.parse(text) else panic("that's a date")).day_number()
-}
+import ./samples { day }
 
 // The days from `first` to `last` that fall on these weekdays, where Monday is 1.
 fn season(first: Str, last: Str, weekdays: [Int]) -> Set<Day> {

@@ -1,10 +1,4 @@
-import tzdata
-
-fn rome() -> Zone { tzdata.load("Europe/Rome") else panic("that's a zone") }
-
-fn day(text: Str) -> Day {
-  (time.Date.parse(text) else panic("that's a date")).day_number()
-}
+import ./samples { day, rome, zone_named }
 
 fn written(text: Str) -> WrittenTime { parse(text) else panic("that's a time") }
 
@@ -78,7 +72,7 @@ test "the night when the clocks go back is an hour longer" {
 }
 
 test "west of Greenwich, an offset is negative" {
-  new_york = tzdata.load("America/New_York") else panic("that's a zone")
+  new_york = zone_named("America/New_York")
   expect service_minute(new_york, day("2027-11-06"), written("25:30")) fails TimeProblem.repeated(
     "-04:00",
     "-05:00",
@@ -88,7 +82,7 @@ test "west of Greenwich, an offset is negative" {
 }
 
 test "a date that a zone skipped has no sailings" {
-  samoa = tzdata.load("Pacific/Apia") else panic("that's a zone")
+  samoa = zone_named("Pacific/Apia")
   expect service_minute(samoa, day("2011-12-30"), written("32:00")) fails TimeProblem.outside_day
   expect clock_text(samoa, day("2011-12-30"), 480) is none
 }

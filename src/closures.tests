@@ -1,12 +1,10 @@
-import tzdata
 import ./sailings { drop_off_only, unrestricted }
 import ./samples
 
 const header = "landing,route,from,until,boarding,note"
 
 fn read_text(text: Str) -> Closures {
-  rome = tzdata.load("Europe/Rome") else panic("that's a zone")
-  read(Source { name: "in", text }, samples.known_landings(), Set.of([Text("Blu")]), rome)
+  read(Source { name: "in", text }, samples.known_landings(), Set.of([Text("Blu")]), samples.rome())
 }
 
 fn problem_in(text: Str) -> Text {

@@ -1,4 +1,3 @@
-import tzdata
 import ./samples
 
 const header = "date,route,sailing,landing,arrival,departure,boarding"
@@ -10,8 +9,7 @@ fn read_text(text: Str, day_start: DayStart = 180) -> Listing {
     text: "landing,name,latitude,longitude,boarding\nA,A,0,0,\nB,B,0,0,\nC,C,0,0,drop-off\n",
   })
 
-  rome = tzdata.load("Europe/Rome") else panic("that's a zone")
-  read(Source { name: "in", text }, known.by_id, rome, day_start)
+  read(Source { name: "in", text }, known.by_id, samples.rome(), day_start)
 }
 
 fn Sailing.describe(self) -> Text {

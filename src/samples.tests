@@ -1,9 +1,20 @@
-// A small operator for the tests to share.
+// Dates, zones and a small operator for the tests to share.
+import time
+import tzdata
+import zone { Zone }
 import ./gtfs { Operator }
 import ./landings { Landing }
 import ./sailings { Call, Day, Minute, Pattern, Sailing, drop_off_only, pick_up_only, unrestricted }
 
 pub const monday = 20_822  // 2027-01-04
+
+pub fn day(text: Str) -> Day {
+  (time.Date.parse(text) else panic("that's a date")).day_number()
+}
+
+pub fn zone_named(name: Str) -> Zone { tzdata.load(name) else panic("that's a zone") }
+
+pub fn rome() -> Zone { zone_named("Europe/Rome") }
 
 pub fn operator() -> Operator {
   Operator { name: "Laguna, S.p.A.", url: "https://laguna.example", timezone: "Europe/Rome" }

@@ -1,7 +1,6 @@
 import ./intervals { Interval }
 import ./sailings { Boarding, Call, drop_off_only, unrestricted }
-
-const monday = 20_822  // 2027-01-04
+import ./samples { monday }
 
 fn crossing(minutes: Minute, boarding: Boarding = unrestricted) -> Pattern {
   Pattern {
