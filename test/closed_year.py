@@ -1,11 +1,12 @@
 #!/usr/bin/env python3
 """Runs $PROGRAM on a year with 2,000 closures, and on the same year retyped without its help."""
-import os
 import random
 import resource
 import subprocess
 from collections import Counter, defaultdict
 from datetime import date, datetime, time, timedelta
+
+from helpers import condense
 
 LANDINGS = [f"L{n}" for n in range(30)]
 ROUTES = [f"Line {n}" for n in range(4)]
@@ -82,15 +83,13 @@ def close(sailings, closures):
                     f"first at sailings.csv:{stranded[0]}."]
 
 
-def condense(listing, out, *more):
+def timed_condense(out, listing, *more):
     """Returns the report's lines, and the seconds of processor time that the run took."""
     def used():
         return sum(resource.getrusage(resource.RUSAGE_CHILDREN)[:2])
 
     before = used()
-    report = subprocess.check_output(
-        [os.environ["PROGRAM"], "condense", listing, "--landings", "landings.csv", "--out", out,
-         "--operator", "Laguna", "--url", "https://laguna.example", *more], text=True)
+    report = condense(out, listing, more=more)
     return report.splitlines(), used() - before
 
 
@@ -107,11 +106,11 @@ write_list("sailings.csv", sailings)
 closure_lines = close(sailings, closures)
 write_list("retyped.csv", sailings)
 
-opening_lines, _ = condense("retyped.csv", "retyped")
+opening_lines, _ = timed_condense("retyped", "retyped.csv")
 plain_times, closed_times = [], []
 for _ in range(5):
-    plain_times.append(condense("sailings.csv", "plain")[1])
-    report, seconds = condense("sailings.csv", "closed", "--closures", "closures.csv")
+    plain_times.append(timed_condense("plain", "sailings.csv")[1])
+    report, seconds = timed_condense("closed", "sailings.csv", "--closures", "closures.csv")
     closed_times.append(seconds)
 
 subprocess.run(["diff", "-rq", "closed", "retyped"], check=True)

@@ -3,9 +3,10 @@
 import errno
 import os
 import struct
-import subprocess
 import sys
 from pathlib import Path
+
+from helpers import condense
 
 EXAMPLE = Path(__file__).resolve().parent.parent / "example"
 PLANNER = 4242
@@ -22,10 +23,7 @@ def check_runs(above, rights_to):
     """`rights_to` gives the planner's rights to a path, as one digit of a mode."""
     out = Path(above, "feed")
     for _ in range(2):
-        subprocess.run(
-            [os.environ["PROGRAM"], "condense", EXAMPLE / "sailings.csv", "--out", out,
-             "--landings", EXAMPLE / "landings.csv", "--operator", "Laguna",
-             "--url", "https://laguna.example"], check=True, stdout=subprocess.DEVNULL)
+        condense(out, EXAMPLE / "sailings.csv", EXAMPLE / "landings.csv")
         assert rights_to(out) == 5, f"the planner can't open {out}"
         assert [rights_to(table) for table in out.iterdir()] == [4] * 8, f"it can't read {out}"
 

@@ -7,6 +7,8 @@ import subprocess
 from collections import Counter, defaultdict
 from datetime import date, datetime, timedelta
 
+from helpers import condense
+
 LANDINGS = [f"L{n}" for n in range(30)]
 DROP_OFF_ONLY = {"L3", "L11"}
 ON_REQUEST = {"L3", "L7", "L20"}
@@ -89,20 +91,14 @@ def expand():
             yield from ((day, trip["route_id"], calls) for day in days[trip["service_id"]])
 
 
-def condense(listing, out):
-    subprocess.run(
-        [os.environ["PROGRAM"], "condense", listing, "--landings", "landings.csv", "--out", out,
-         "--operator", "Laguna", "--url", "https://laguna.example"], check=True)
-
-
 sailings = list(make_sailings())
 write_inputs(sailings)
-condense("sailings.csv", "feed")
+condense("feed")
 assert Counter(expand()) == Counter(sailings), "the tables hold other sailings"
 assert len(table("trips")) < len(sailings) / 100, "the tables are barely condensed"
 
 # The program's own expansion is a list that condenses to the same tables.
 with open("expanded.csv", "w") as expanded:
     subprocess.run([os.environ["PROGRAM"], "expand", "feed"], stdout=expanded, check=True)
-condense("expanded.csv", "again")
+condense("again", "expanded.csv")
 subprocess.run(["diff", "-rq", "feed", "again"], check=True)
