@@ -12,6 +12,7 @@ import ./expansion
 import ./feed_folder
 import ./gtfs { Feed, Operator }
 import ./landings
+import ./list_writer
 import ./listing
 import ./report
 import ./sailings { Sailing }
@@ -229,7 +230,7 @@ fn expand(folder: Path) {
 
   local_zone = tzdata.load(timezone)
     else fail Failure.bad_data("agency.txt: {timezone} isn't a known time zone")
-  text = listing.write(found, local_zone) catch e {
+  text = list_writer.write(found, local_zone) catch e {
     fail Failure.bad_data("a sailing of {e.route} on {e.date} has a time outside 00:00 to 47:59")
   }
 
