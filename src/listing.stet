@@ -1,7 +1,7 @@
 // Reads the operator's list of sailings, which has a row for each call at a landing.
 import time
 import zone { Zone }
-import ./clock { DayStart, WrittenTime }
+import ./clock { ClockMinute, DayStart, WrittenTime }
 import ./landings { Landing }
 import ./sailings { Boarding, Call, Day, Minute, Pattern, Sailing }
 import ./sheet { Note, Problem, Record, Sheet, Source }

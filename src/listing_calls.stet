@@ -4,6 +4,10 @@ part of listing
 // A problem that only shows once a sailing's rows are together.
 data BadCall { line: Int, message: Text }
 
+// A call's times, in minutes of its service day. They're placed by the clock and then converted,
+// and the two differ when the clocks change.
+data CallTimes { arrival: Minute, departure: Minute, departure_on_clock: ClockMinute }
+
 fn assemble(key: SailingKey, rows: [Row], local_zone: Zone, day_start: DayStart) -> Sailing {
   claim if succeeds { has_calls(result, key, rows) }
   claim if succeeds {
@@ -26,22 +30,23 @@ fn assemble(key: SailingKey, rows: [Row], local_zone: Zone, day_start: DayStart)
 
   claim if succeeds { moves_on(result.pattern.calls) }
 
-  first = rows[0]
   if rows.size < 2 {
-    fail BadCall { line: first.line, message: "this is its only call" }
+    fail BadCall { line: rows[0].line, message: "this is its only call" }
   }
 
-  // Times are placed by the clock, and then converted. The two differ when the clocks change.
-  placed_start = first.departure.as_first(day_start)
-  start = to_minute(placed_start, first, key.day, local_zone)
-  var calls = List<Call>(), previous = start, placed_previous = placed_start
-  for at, row in rows {
-    invariant previous == start + if at == 0 { 0 } else { calls[at - 1].departure }
+  var previous = place_first(rows[0], key.day, local_zone, day_start), calls = List<Call>()
+  start = previous.departure
+  calls.reserve(rows.size)
+  calls.push(to_call(rows[0], previous, start))
+  for at in 1..rows.size {
+    invariant calls.size == at
+      and previous.arrival == start + calls[at - 1].arrival
+      and previous.departure == start + calls[at - 1].departure
     invariant if clock.is_in_proved_years(key.day) {
-      clock.on_clock(local_zone, key.day, previous) == placed_previous.minute
+      clock.on_clock(local_zone, key.day, previous.departure) == previous.departure_on_clock
     }
 
-    invariant if clock.is_in_proved_years(key.day) and at > 0 {
+    invariant if clock.is_in_proved_years(key.day) {
       has_times(
         Sailing { day: key.day, start, pattern: Pattern { route: key.route, calls } },
         rows[..at],
@@ -50,50 +55,29 @@ fn assemble(key: SailingKey, rows: [Row], local_zone: Zone, day_start: DayStart)
       )
     }
 
-    placed_arrival = row.arrival.near(placed_previous.minute)
-    placed_departure = if at == 0 {
-      placed_start
-    } else {
-      row.departure.near(placed_arrival.minute)
-    }
-
-    arrival = to_minute(placed_arrival, row, key.day, local_zone)
-    departure = if at == 0 { start } else { to_minute(placed_departure, row, key.day, local_zone) }
-
-    if at > 0 and row.position == rows[at - 1].position {
-      fail BadCall { line: row.line, message: "two of its calls have the number {row.position}" }
-    }
-
-    if at > 0 and arrival < previous {
-      fail BadCall {
-        line: row.line,
-        message: "it reaches {row.landing} before it leaves {rows[at - 1].landing}",
-      }
-    }
-
-    if departure < arrival {
-      fail BadCall { line: row.line, message: "it leaves {row.landing} before it arrives there" }
-    }
-
-    // The times are in order, so if the first and the last of the four are equal, they all are.
-    if at > 0
-        and row.landing == calls[at - 1].landing
-        and departure == start + calls[at - 1].arrival {
-      fail BadCall { line: row.line, message: "it calls at {row.landing} twice at the same moment" }
-    }
-
-    calls.push(Call {
-      landing: row.landing,
-      arrival: arrival - start,
-      departure: departure - start,
-      boarding: row.boarding,
-    })
-
-    previous = departure
-    placed_previous = placed_departure
+    times = place_next(rows[at], previous, key.day, local_zone)
+    check_follows(rows[at], times, rows[at - 1], previous)
+    calls.push(to_call(rows[at], times, start))
+    previous = times
   }
 
   Sailing { day: key.day, start, pattern: Pattern { route: key.route, calls } }
+}
+
+// The first departure decides which end of the day a boat is at, so it's placed before its arrival.
+fn place_first(row: Row, day: Day, local_zone: Zone, day_start: DayStart) -> CallTimes {
+  leaves = row.departure.as_first(day_start)
+  departure = to_minute(leaves, row, day, local_zone)
+  arrival = to_minute(row.arrival.near(leaves.minute), row, day, local_zone)
+  CallTimes { arrival, departure, departure_on_clock: leaves.minute }
+}
+
+fn place_next(row: Row, previous: CallTimes, day: Day, local_zone: Zone) -> CallTimes {
+  arrives = row.arrival.near(previous.departure_on_clock)
+  leaves = row.departure.near(arrives.minute)
+  arrival = to_minute(arrives, row, day, local_zone)
+  departure = to_minute(leaves, row, day, local_zone)
+  CallTimes { arrival, departure, departure_on_clock: leaves.minute }
 }
 
 fn to_minute(placed: WrittenTime, row: Row, day: Day, local_zone: Zone) -> Minute {
@@ -102,5 +86,40 @@ fn to_minute(placed: WrittenTime, row: Row, day: Day, local_zone: Zone) -> Minut
       line: row.line,
       message: "{clock.format_minute(placed.minute)} {problem.explanation()}",
     }
+  }
+}
+
+// Refuses a call that can't come straight after the previous one.
+fn check_follows(row: Row, times: CallTimes, previous_row: Row, previous: CallTimes) {
+  if row.position == previous_row.position {
+    fail BadCall { line: row.line, message: "two of its calls have the number {row.position}" }
+  }
+
+  if times.arrival < previous.departure {
+    fail BadCall {
+      line: row.line,
+      message: "it reaches {row.landing} before it leaves {previous_row.landing}",
+    }
+  }
+
+  // The previous departure is between the two arrivals, so if these three are equal, all four are.
+  if previous.arrival == times.arrival
+      and times.arrival == times.departure
+      and row.landing == previous_row.landing {
+    fail BadCall { line: row.line, message: "it calls at {row.landing} twice at the same moment" }
+  }
+}
+
+// `start` is the sailing's first departure.
+fn to_call(row: Row, times: CallTimes, start: Minute) -> Call {
+  if times.departure < times.arrival {
+    fail BadCall { line: row.line, message: "it leaves {row.landing} before it arrives there" }
+  }
+
+  Call {
+    landing: row.landing,
+    arrival: times.arrival - start,
+    departure: times.departure - start,
+    boarding: row.boarding,
   }
 }
