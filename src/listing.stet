@@ -6,17 +6,13 @@ import ./landings { Landing }
 import ./sailings { Boarding, Call, Day, Minute, Pattern, Sailing }
 import ./sheet { Note, Problem, Record, Sheet, Source }
 
-part listing_rows, listing_calls, listing_guesses, listing_spec
+part listing_rows, listing_calls, listing_doubts, listing_spec
 
 pub data Listing {
   sailings: List<Sailing>,      // in the order of their first rows
   first_call_lines: List<Int>,  // one for each sailing, in that order
   notes: List<Note>,
-  read_as_after_midnight: Int,  // sailings that were listed as leaving before the day starts
-  // The first call's line, for each of those that may continue the evening before's sailing.
-  doubtful_lines: List<Int>,
-  // The first call's line, for each sailing with over three hours between two calls.
-  long_leg_lines: List<Int>,
+  doubts: Doubts,
   // For the claims: the rows in the file's order, and which of them each sailing was made from.
   rows: ProofOnly<List<KeyedRow>>,
   origins: ProofOnly<List<Origin>>,
@@ -50,7 +46,7 @@ pub fn read(
 
   // Each sailing with over three hours between two calls is counted once, and no other is.
   claim if succeeds {
-    result.long_leg_lines == lines_with_long_gaps(result.origins, local_zone)
+    result.doubts.long_leg_lines == lines_with_long_legs(result.origins, local_zone)
   }
 
   claim if succeeds { result.notes == notes_in(records(source)) }
@@ -61,57 +57,13 @@ pub fn read(
   }
 
   sort_calls(edit rows.by_sailing)
-  var sailings = List<Sailing>(), read_as_after_midnight = 0, doubtful_lines = List<Int>()
-  var first_call_lines = List<Int>(), long_leg_lines = List<Int>()
-  spec groups = rows.by_sailing.entry_list()
-  spec var origins = List<Origin>()
-  for key, calls in rows.by_sailing {
-    invariant sailings.size == origins.size
-      and origins.size <= groups.size
-      and _rest.entry_list() == groups[origins.size..]
-    invariant every at in 0..origins.size {
-      origins[at].key == groups[at].key
-        and origins[at].rows == groups[at].value
-        and origins[at].sailing == sailings[at]
-        and is_assembled(origins[at], local_zone, day_start)
-    }
+  sailings = assemble_all(rows, source.name, local_zone, day_start)
+  first_call_lines = rows.by_sailing.map((_, calls) => calls[0].line)
+  doubts = find_doubts(rows.by_sailing, sailings, first_call_lines, day_start)
 
-    sailing = assemble(key, calls, local_zone, day_start) catch bad {
-      fail Problem { file: source.name, line: bad.line, message: "{key.describe()}: {bad.message}" }
-    }
-
-    prove has_long_leg(sailing.pattern.calls) == has_long_gap(sailing, local_zone) by {
-      legs_are_elapsed(sailing, local_zone)
-    }
-
-    proof long_gaps_step(origins, Origin { key, rows: calls, sailing }, local_zone)
-    spec origins = origins + [Origin { key, rows: calls, sailing }]
-    if has_long_leg(sailing.pattern.calls) { long_leg_lines.push(calls[0].line) }
-    sailings.push(sailing)
-    first_call_lines.push(calls[0].line)
-    if calls[0].departure.minute < day_start {
-      read_as_after_midnight += 1
-      if ends_the_evening_before(rows.by_sailing, key) { doubtful_lines.push(calls[0].line) }
-    }
-
-    if rows.has_call_numbers and carries_on_numbering(rows.by_sailing, key, calls[0], day_start) {
-      fail Problem {
-        file: source.name,
-        line: calls[0].line,
-        message: "{key.describe()}: {numbers_carry_on}",
-      }
-    }
-  }
-
-  prove every keyed in rows.in_file { rows.by_sailing.has(keyed.key) }
-  prove every keyed in rows.in_file { origins.any(origin => origin.key == keyed.key) } by {
-    if groups.find_where(group => group.key == keyed.key) is some(at) {
-      prove origins[at].key == keyed.key
-    }
-  }
-
-  prove are_made_from(origins, rows.in_file, local_zone, day_start)
-  prove count_calls(sailings) == groups.sum(group => group.value.size)
+  spec origins = origins_of(rows.by_sailing, sailings)
+  proof groups_are_sailings(rows.by_sailing, rows.in_file, sailings, local_zone, day_start)
+  proof long_legs_agree(origins, sailings, first_call_lines, sailings.size, local_zone)
   prove every origin in origins { obeys_landings(origin.sailing, known) } by {
     rows_are_allowed(origin, rows.in_file, records(source), known)
   }
@@ -120,10 +72,39 @@ pub fn read(
     sailings,
     first_call_lines,
     notes: rows.notes,
-    read_as_after_midnight,
-    doubtful_lines,
-    long_leg_lines,
+    doubts,
     rows: rows.in_file,
     origins: proof_only(origins),
   }
+}
+
+// Each sailing is checked in full before the next, so the first one with a mistake is reported.
+fn assemble_all(rows: Rows, file: Str, local_zone: Zone, day_start: DayStart) -> List<Sailing> {
+  proved require every _, calls in rows.by_sailing { is_in_order(calls) }
+  claim if succeeds {
+    result.size == rows.by_sailing.size and every origin in origins_of(rows.by_sailing, result) {
+      is_assembled(origin, local_zone, day_start)
+    }
+  }
+
+  var sailings = List<Sailing>()
+  sailings.reserve(rows.by_sailing.size)
+  spec groups = rows.by_sailing.entry_list()
+  for key, calls in rows.by_sailing {
+    invariant sailings.size <= groups.size and _rest.entry_list() == groups[sailings.size..]
+    invariant every origin in origins_of(rows.by_sailing, sailings) {
+      is_assembled(origin, local_zone, day_start)
+    }
+
+    {
+      sailings.push(assemble(key, calls, local_zone, day_start))
+      if rows.has_call_numbers {
+        check_numbering(calls[0], rows_of_namesake(rows.by_sailing, key), day_start)
+      }
+    } catch bad {
+      fail Problem { file, line: bad.line, message: "{key.describe()}: {bad.message}" }
+    }
+  }
+
+  sailings
 }

@@ -67,10 +67,10 @@ test "a sailing whose date changes at midnight is read as two, with a warning" {
     """
   expect outcome(text)
     == "2027-01-04 23:40: A 0/0 both, B 15/15 both; 2027-01-05 24:10: A 0/0 both, B 15/15 both"
-  expect read_text(text).doubtful_lines == [4]
+  expect read_text(text).doubts.may_continue_lines == [4]
   for separate in [text.replace("00:10", "24:10"), text.replace("23:", "00:")] {
     listing = read_text(separate)
-    expect listing.sailings.size == 2 and listing.doubtful_lines.is_empty()
+    expect listing.sailings.size == 2 and listing.doubts.may_continue_lines.is_empty()
   }
 }
 
@@ -82,7 +82,7 @@ test "a sailing whose date changes while it waits at a landing is read as two, w
     2027-01-05,Blu,N,A,,00:15,
     2027-01-05,Blu,N,B,,00:30,
     """)
-  expect listing.sailings.size == 2 and listing.doubtful_lines == [4]
+  expect listing.sailings.size == 2 and listing.doubts.may_continue_lines == [4]
 }
 
 test "a night boat may continue its namesake if that one's last call was from noon to midnight" {
@@ -100,7 +100,7 @@ test "a night boat may continue its namesake if that one's last call was from no
     2027-01-05,Blu,N,A,,02:59,
     2027-01-05,Blu,N,B,,03:30,
     """)
-  expect listing.sailings.size == 2 and listing.doubtful_lines.size == Int(is_doubtful)
+  expect listing.sailings.size == 2 and listing.doubts.may_continue_lines.size == Int(is_doubtful)
 }
 
 test "a nightly boat whose numbered calls change their date is refused" {
@@ -255,7 +255,7 @@ test "notes are kept with their sailing and landing, and night boats are counted
     read_text("{header},note\n2027-01-04,Blu,N,A,,00:30,,\n2027-01-04,Blu,N,B,,00:50,,High tide")
   expect listing.notes
     == [Note { column: "note", text: "High tide", place: "2027-01-04 Blu N at B" }]
-  expect listing.read_as_after_midnight == 1
+  expect listing.doubts.read_as_after_midnight == 1
 }
 
 test "what can't be a sailing is refused" {

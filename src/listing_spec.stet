@@ -69,6 +69,12 @@ spec fn is_grouped(by_sailing: Map<SailingKey, List<Row>>, rows: [KeyedRow]) -> 
 // A sailing, and the rows that it was made from, in the order of its calls.
 pub data Origin { key: SailingKey, rows: List<Row>, sailing: Sailing }
 
+spec fn origins_of(by_sailing: Map<SailingKey, List<Row>>, sailings: [Sailing]) -> [Origin] {
+  groups = by_sailing.entry_list()
+  range_list(0, min(groups.size, sailings.size))
+    .map(at => Origin { key: groups[at].key, rows: groups[at].value, sailing: sailings[at] })
+}
+
 // Whether there's one sailing for each date, route and label, made from all the rows that have
 // them.
 spec fn are_made_from(
@@ -83,6 +89,32 @@ spec fn are_made_from(
       is_permutation(origin.rows, rows_with(origin.key, rows))
         and is_assembled(origin, local_zone, day_start)
     }
+}
+
+proof fn groups_are_sailings(
+  by_sailing: Map<SailingKey, List<Row>>,
+  rows: [KeyedRow],
+  sailings: [Sailing],
+  local_zone: Zone,
+  day_start: DayStart,
+) {
+  spec groups = by_sailing.entry_list()
+  spec origins = origins_of(by_sailing, sailings)
+
+  require sailings.size == groups.size
+  require every keyed in rows { by_sailing.has(keyed.key) }
+  require every group in groups { is_permutation(group.value, rows_with(group.key, rows)) }
+  require every origin in origins { is_assembled(origin, local_zone, day_start) }
+
+  claim are_made_from(origins, rows, local_zone, day_start)
+  claim count_calls(sailings) == groups.sum(group => group.value.size)
+
+  prove origins.map(origin => origin.key) == by_sailing.keys()
+  prove every keyed in rows { origins.any(origin => origin.key == keyed.key) } by {
+    if groups.find_where(group => group.key == keyed.key) is some(at) {
+      prove origins[at].key == keyed.key
+    }
+  }
 }
 
 spec fn is_assembled(origin: Origin, local_zone: Zone, day_start: DayStart) -> Bool {
@@ -162,15 +194,15 @@ spec fn moves_on(calls: [Call]) -> Bool {
   }
 }
 
-// The line of the first call of each sailing that has a long gap.
-spec fn lines_with_long_gaps(origins: [Origin], local_zone: Zone) -> [Int] {
+// The line of the first call of each sailing that has a long leg.
+spec fn lines_with_long_legs(origins: [Origin], local_zone: Zone) -> [Int] {
   origins
-    .filter(origin => has_long_gap(origin.sailing, local_zone))
+    .filter(origin => sails_long_leg(origin.sailing, local_zone))
     .map(origin => origin.rows.first()?.line else 0)
 }
 
 // Whether over three hours really pass between a departure and the next call's arrival.
-spec fn has_long_gap(sailing: Sailing, local_zone: Zone) -> Bool {
+spec fn sails_long_leg(sailing: Sailing, local_zone: Zone) -> Bool {
   Sailing { day, start, pattern } = sailing
   any at in 1..pattern.calls.size {
     leaves = clock.moment_of(local_zone, day, start + pattern.calls[at - 1].departure)
@@ -181,13 +213,33 @@ spec fn has_long_gap(sailing: Sailing, local_zone: Zone) -> Bool {
 
 proof fn legs_are_elapsed(sailing: Sailing, local_zone: Zone) {
   spec calls = sailing.pattern.calls
-  claim has_long_gap(sailing, local_zone)
+  claim sails_long_leg(sailing, local_zone)
     == any at in 1..calls.size { calls[at].arrival - calls[at - 1].departure > 180 }
 }
 
-proof fn long_gaps_step(origins: [Origin], last: Origin, local_zone: Zone) {
-  require last.rows.size > 0
-  claim lines_with_long_gaps(origins + [last], local_zone)
-    == lines_with_long_gaps(origins, local_zone)
-      + if has_long_gap(last.sailing, local_zone) { [last.rows[0].line] } else { [] }
+// Going by the calls' offsets finds the same lines, among the first `count` sailings.
+proof fn long_legs_agree(
+  origins: [Origin],
+  sailings: [Sailing],
+  lines: [Int],
+  count: Int,
+  local_zone: Zone,
+) {
+  require 0 <= count <= origins.size
+    and sailings.size == origins.size
+    and lines.size == origins.size
+  require every at, origin in origins {
+    origin.sailing == sailings[at] and origin.rows.size > 0 and origin.rows[0].line == lines[at]
+  }
+
+  claim lines_with_long_legs(origins[..count], local_zone)
+    == range_list(0, count)
+      .filter(at => has_long_leg(sailings[at].pattern.calls))
+      .map(at => lines[at])
+
+  if count > 0 {
+    long_legs_agree(origins, sailings, lines, count - 1, local_zone)
+    legs_are_elapsed(sailings[count - 1], local_zone)
+    prove origins[..count] == origins[..count - 1] + [origins[count - 1]]
+  }
 }

@@ -17,19 +17,19 @@ pub fn summary(file: Str, listed: Listing, schedules: [Schedule], day_start: Day
   text += " and {(trips - intervals).with_noun("single trip", "single trips")}.\n"
 
   // If the operator meant an early morning boat, this is the only sign that it's a day late.
-  if listed.read_as_after_midnight > 0 {
-    text += "Read {listed.read_as_after_midnight.with_noun("sailing", "sailings")}"
+  if listed.doubts.read_as_after_midnight > 0 {
+    text += "Read {listed.doubts.read_as_after_midnight.with_noun("sailing", "sailings")}"
     text += " listed before {clock.format_minute(day_start)} as after midnight, at the end of the listed day.\n"
   }
 
-  if listed.doubtful_lines.min() is some(line) {
-    text += "Check {listed.doubtful_lines.size.with_noun("sailing", "sailings")}"
+  if listed.doubts.may_continue_lines.min() is some(line) {
+    text += "Check {listed.doubts.may_continue_lines.size.with_noun("sailing", "sailings")}"
     text += " that may continue the evening before's under a new date,"
     text += " first at {printable(file)}:{line}.\n"
   }
 
-  if listed.long_leg_lines.min() is some(line) {
-    text += "Check {listed.long_leg_lines.size.with_noun("sailing", "sailings")}"
+  if listed.doubts.long_leg_lines.min() is some(line) {
+    text += "Check {listed.doubts.long_leg_lines.size.with_noun("sailing", "sailings")}"
     text += " with over three hours between two calls, first at {printable(file)}:{line}.\n"
   }
 

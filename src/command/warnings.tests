@@ -168,7 +168,7 @@ test "unnumbered calls that change date are two sailings, unnoticed if days star
   })
 }
 
-// Anna's first crossing takes just three hours, and Lia's long gap is a wait.
+// Anna's first crossing takes just three hours, and Lia's hours at Murano are a wait, not a leg.
 const reused_labels = """
   date,route,sailing,landing,arrival,departure,boarding
   2027-01-09,Blu,Anna,AIR,,08:00,
