@@ -15,7 +15,7 @@ pub data Listing {
   doubts: Doubts,
   // For the claims: the rows in the file's order, and which of them each sailing was made from.
   rows: ProofOnly<List<KeyedRow>>,
-  origins: ProofOnly<List<Origin>>,
+  assemblies: ProofOnly<List<Assembly>>,
 }
 
 pub fn read(
@@ -27,8 +27,8 @@ pub fn read(
   // Each row of the file becomes exactly one call of exactly one sailing, and there are no others.
   claim if succeeds {
     are_read_from(result.rows, records(source), known)
-      and are_made_from(result.origins, result.rows, local_zone, day_start)
-      and is_permutation(result.sailings, result.origins.map(origin => origin.sailing))
+      and are_made_from(result.assemblies, result.rows, local_zone, day_start)
+      and is_permutation(result.sailings, result.assemblies.map(assembly => assembly.sailing))
   }
 
   // No call is lost or made up.
@@ -46,7 +46,7 @@ pub fn read(
 
   // Each sailing with over three hours between two calls is counted once, and no other is.
   claim if succeeds {
-    result.doubts.long_leg_lines == lines_with_long_legs(result.origins, local_zone)
+    result.doubts.long_leg_lines == lines_with_long_legs(result.assemblies, local_zone)
   }
 
   claim if succeeds { result.notes == notes_in(records(source)) }
@@ -61,11 +61,11 @@ pub fn read(
   first_call_lines = rows.by_sailing.map((_, calls) => calls[0].line)
   doubts = find_doubts(rows.by_sailing, sailings, first_call_lines, day_start)
 
-  spec origins = origins_of(rows.by_sailing, sailings)
-  proof groups_are_sailings(rows.by_sailing, rows.in_file, sailings, local_zone, day_start)
-  proof long_legs_agree(origins, sailings, first_call_lines, sailings.size, local_zone)
-  prove every origin in origins { obeys_landings(origin.sailing, known) } by {
-    rows_are_allowed(origin, rows.in_file, records(source), known)
+  spec assemblies = assemblies_of(rows.by_sailing, sailings)
+  proof groups_are_sailings(rows.by_sailing, rows.keyed_rows, sailings, local_zone, day_start)
+  proof long_legs_agree(assemblies, sailings, first_call_lines, sailings.size, local_zone)
+  prove every assembly in assemblies { obeys_landings(assembly.sailing, known) } by {
+    rows_are_allowed(assembly, rows.keyed_rows, records(source), known)
   }
 
   Listing {
@@ -73,8 +73,8 @@ pub fn read(
     first_call_lines,
     notes: rows.notes,
     doubts,
-    rows: rows.in_file,
-    origins: proof_only(origins),
+    rows: rows.keyed_rows,
+    assemblies: proof_only(assemblies),
   }
 }
 
@@ -82,9 +82,10 @@ pub fn read(
 fn assemble_all(rows: Rows, file: Str, local_zone: Zone, day_start: DayStart) -> List<Sailing> {
   proved require every _, calls in rows.by_sailing { is_in_order(calls) }
   claim if succeeds {
-    result.size == rows.by_sailing.size and every origin in origins_of(rows.by_sailing, result) {
-      is_assembled(origin, local_zone, day_start)
-    }
+    result.size == rows.by_sailing.size
+      and every assembly in assemblies_of(rows.by_sailing, result) {
+        is_assembled(assembly, local_zone, day_start)
+      }
   }
 
   var sailings = List<Sailing>()
@@ -92,8 +93,8 @@ fn assemble_all(rows: Rows, file: Str, local_zone: Zone, day_start: DayStart) ->
   spec groups = rows.by_sailing.entry_list()
   for key, calls in rows.by_sailing {
     invariant sailings.size <= groups.size and _rest.entry_list() == groups[sailings.size..]
-    invariant every origin in origins_of(rows.by_sailing, sailings) {
-      is_assembled(origin, local_zone, day_start)
+    invariant every assembly in assemblies_of(rows.by_sailing, sailings) {
+      is_assembled(assembly, local_zone, day_start)
     }
 
     {

@@ -19,12 +19,12 @@ data Rows {
   by_sailing: Map<SailingKey, List<Row>>,
   notes: List<Note>,
   has_call_numbers: Bool,
-  in_file: ProofOnly<List<KeyedRow>>,
+  keyed_rows: ProofOnly<List<KeyedRow>>,  // for the claims, in the file's order
 }
 
 fn read_rows(source: Source, known: Map<Text, Landing>) -> Rows {
-  claim if succeeds { are_read_from(result.in_file, records(source), known) }
-  claim if succeeds { is_grouped(result.by_sailing, result.in_file) }
+  claim if succeeds { are_read_from(result.keyed_rows, records(source), known) }
+  claim if succeeds { is_grouped(result.by_sailing, result.keyed_rows) }
   claim if succeeds { result.notes == notes_in(records(source)) }
 
   // As for landings, a misspelled boarding column mustn't be taken for notes.
@@ -35,12 +35,12 @@ fn read_rows(source: Source, known: Map<Text, Landing>) -> Rows {
   )
   var by_sailing = Map<SailingKey, List<Row>>(), notes = List<Note>(), done = 0
   spec all = records(source)
-  spec var in_file = List<KeyedRow>()
+  spec var keyed_rows = List<KeyedRow>()
   prove rows.records_left() == all
   while rows.next() {
     invariant 0 <= done <= all.size and rows.records_left() == all[done..]
-    invariant are_read_from(in_file, all[..done], known)
-    invariant is_grouped(by_sailing, in_file)
+    invariant are_read_from(keyed_rows, all[..done], known)
+    invariant is_grouped(by_sailing, keyed_rows)
     invariant notes == notes_in(all[..done])
 
     prove done < all.size and rows.record() == all[done] and rows.records_left() == all[done + 1..]
@@ -54,12 +54,12 @@ fn read_rows(source: Source, known: Map<Text, Landing>) -> Rows {
     prove place == place_of(all[done])
     notes += rows.notes(place)
     prove every other: SailingKey {
-      rows_with(other, in_file + [KeyedRow { key, row }])
-        == rows_with(other, in_file) + if other == key { [row] } else { [] }
+      rows_with(other, keyed_rows + [KeyedRow { key, row }])
+        == rows_with(other, keyed_rows) + if other == key { [row] } else { [] }
     }
 
-    prove if not by_sailing.has(key) { rows_with(key, in_file).is_empty() }
-    spec in_file = in_file + [KeyedRow { key, row }]
+    prove if not by_sailing.has(key) { rows_with(key, keyed_rows).is_empty() }
+    spec keyed_rows = keyed_rows + [KeyedRow { key, row }]
     by_sailing.get_or_insert(key, []).push(row)
     done += 1
   }
@@ -68,7 +68,7 @@ fn read_rows(source: Source, known: Map<Text, Landing>) -> Rows {
     by_sailing,
     notes,
     has_call_numbers: rows.has_column("call"),
-    in_file: proof_only(in_file),
+    keyed_rows: proof_only(keyed_rows),
   }
 }
 

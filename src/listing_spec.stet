@@ -67,27 +67,27 @@ spec fn is_grouped(by_sailing: Map<SailingKey, List<Row>>, rows: [KeyedRow]) -> 
 }
 
 // A sailing, and the rows that it was made from, in the order of its calls.
-pub data Origin { key: SailingKey, rows: List<Row>, sailing: Sailing }
+pub data Assembly { key: SailingKey, rows: List<Row>, sailing: Sailing }
 
-spec fn origins_of(by_sailing: Map<SailingKey, List<Row>>, sailings: [Sailing]) -> [Origin] {
+spec fn assemblies_of(by_sailing: Map<SailingKey, List<Row>>, sailings: [Sailing]) -> [Assembly] {
   groups = by_sailing.entry_list()
   range_list(0, min(groups.size, sailings.size))
-    .map(at => Origin { key: groups[at].key, rows: groups[at].value, sailing: sailings[at] })
+    .map(at => Assembly { key: groups[at].key, rows: groups[at].value, sailing: sailings[at] })
 }
 
 // Whether there's one sailing for each date, route and label, made from all the rows that have
 // them.
 spec fn are_made_from(
-  origins: [Origin],
+  assemblies: [Assembly],
   rows: [KeyedRow],
   local_zone: Zone,
   day_start: DayStart,
 ) -> Bool {
-  origins.all_distinct(origin => origin.key)
-    and (every keyed in rows { origins.any(origin => origin.key == keyed.key) })
-    and every origin in origins {
-      is_permutation(origin.rows, rows_with(origin.key, rows))
-        and is_assembled(origin, local_zone, day_start)
+  assemblies.all_distinct(assembly => assembly.key)
+    and (every keyed in rows { assemblies.any(assembly => assembly.key == keyed.key) })
+    and every assembly in assemblies {
+      is_permutation(assembly.rows, rows_with(assembly.key, rows))
+        and is_assembled(assembly, local_zone, day_start)
     }
 }
 
@@ -99,26 +99,26 @@ proof fn groups_are_sailings(
   day_start: DayStart,
 ) {
   spec groups = by_sailing.entry_list()
-  spec origins = origins_of(by_sailing, sailings)
+  spec assemblies = assemblies_of(by_sailing, sailings)
 
   require sailings.size == groups.size
   require every keyed in rows { by_sailing.has(keyed.key) }
   require every group in groups { is_permutation(group.value, rows_with(group.key, rows)) }
-  require every origin in origins { is_assembled(origin, local_zone, day_start) }
+  require every assembly in assemblies { is_assembled(assembly, local_zone, day_start) }
 
-  claim are_made_from(origins, rows, local_zone, day_start)
+  claim are_made_from(assemblies, rows, local_zone, day_start)
   claim count_calls(sailings) == groups.sum(group => group.value.size)
 
-  prove origins.map(origin => origin.key) == by_sailing.keys()
-  prove every keyed in rows { origins.any(origin => origin.key == keyed.key) } by {
+  prove assemblies.map(assembly => assembly.key) == by_sailing.keys()
+  prove every keyed in rows { assemblies.any(assembly => assembly.key == keyed.key) } by {
     if groups.find_where(group => group.key == keyed.key) is some(at) {
-      prove origins[at].key == keyed.key
+      prove assemblies[at].key == keyed.key
     }
   }
 }
 
-spec fn is_assembled(origin: Origin, local_zone: Zone, day_start: DayStart) -> Bool {
-  Origin { key, rows, sailing } = origin
+spec fn is_assembled(assembly: Assembly, local_zone: Zone, day_start: DayStart) -> Bool {
+  Assembly { key, rows, sailing } = assembly
   rows.size >= 2
     and (every at in 1..rows.size { rows[at - 1].position < rows[at].position })
     and has_calls(sailing, key, rows)
@@ -141,15 +141,15 @@ pub spec fn obeys_landings(sailing: Sailing, known: Map<Text, Landing>) -> Bool 
 }
 
 proof fn rows_are_allowed(
-  origin: Origin,
+  assembly: Assembly,
   rows: [KeyedRow],
   records: [Record],
   known: Map<Text, Landing>,
 ) {
   require are_read_from(rows, records, known)
-  require is_permutation(origin.rows, rows_with(origin.key, rows))
-  require has_calls(origin.sailing, origin.key, origin.rows)
-  claim obeys_landings(origin.sailing, known)
+  require is_permutation(assembly.rows, rows_with(assembly.key, rows))
+  require has_calls(assembly.sailing, assembly.key, assembly.rows)
+  claim obeys_landings(assembly.sailing, known)
 }
 
 // Whether a sailing has its key's day and route, and a call for each row with that row's landing
@@ -195,10 +195,10 @@ spec fn moves_on(calls: [Call]) -> Bool {
 }
 
 // The line of the first call of each sailing that has a long leg.
-spec fn lines_with_long_legs(origins: [Origin], local_zone: Zone) -> [Int] {
-  origins
-    .filter(origin => sails_long_leg(origin.sailing, local_zone))
-    .map(origin => origin.rows.first()?.line else 0)
+spec fn lines_with_long_legs(assemblies: [Assembly], local_zone: Zone) -> [Int] {
+  assemblies
+    .filter(assembly => sails_long_leg(assembly.sailing, local_zone))
+    .map(assembly => assembly.rows.first()?.line else 0)
 }
 
 // Whether over three hours really pass between a departure and the next call's arrival.
@@ -219,27 +219,29 @@ proof fn legs_are_elapsed(sailing: Sailing, local_zone: Zone) {
 
 // Going by the calls' offsets finds the same lines, among the first `count` sailings.
 proof fn long_legs_agree(
-  origins: [Origin],
+  assemblies: [Assembly],
   sailings: [Sailing],
   lines: [Int],
   count: Int,
   local_zone: Zone,
 ) {
-  require 0 <= count <= origins.size
-    and sailings.size == origins.size
-    and lines.size == origins.size
-  require every at, origin in origins {
-    origin.sailing == sailings[at] and origin.rows.size > 0 and origin.rows[0].line == lines[at]
+  require 0 <= count <= assemblies.size
+    and sailings.size == assemblies.size
+    and lines.size == assemblies.size
+  require every at, assembly in assemblies {
+    assembly.sailing == sailings[at]
+      and assembly.rows.size > 0
+      and assembly.rows[0].line == lines[at]
   }
 
-  claim lines_with_long_legs(origins[..count], local_zone)
+  claim lines_with_long_legs(assemblies[..count], local_zone)
     == range_list(0, count)
       .filter(at => has_long_leg(sailings[at].pattern.calls))
       .map(at => lines[at])
 
   if count > 0 {
-    long_legs_agree(origins, sailings, lines, count - 1, local_zone)
+    long_legs_agree(assemblies, sailings, lines, count - 1, local_zone)
     legs_are_elapsed(sailings[count - 1], local_zone)
-    prove origins[..count] == origins[..count - 1] + [origins[count - 1]]
+    prove assemblies[..count] == assemblies[..count - 1] + [assemblies[count - 1]]
   }
 }

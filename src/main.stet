@@ -6,8 +6,8 @@ import system
 import tzdata
 import url
 import ./clock { DayStart }
-import ./closing
-import ./closures { Closures }
+import ./closure_effects
+import ./closure_file { ClosureFile }
 import ./expansion
 import ./feed_folder
 import ./gtfs { Feed, Operator }
@@ -79,7 +79,7 @@ fn condense(file: cli.File, options: Condense) {
       and clock.parse_minute(options.day_starts) == day_start
   }
 
-  claim before closures.read(source, _, _, local_zone) {
+  claim before closure_file.read(source, _, _, local_zone) {
     options.closures is some(named)
       and is_text_of(source, named.path())
       and (last tzdata.load returned some(loaded) and identical(local_zone, loaded))
@@ -99,10 +99,10 @@ fn condense(file: cli.File, options: Condense) {
       and if options.closures is none {
         is_permutation(found, listed.sailings)
       } else {
-        last closures.read(_, _, _, local_zone) returned closed
+        last closure_file.read(_, _, _, local_zone) returned closed
           and is_permutation(
             found,
-            closing.all_retyped(listed.sailings, closed.in_file, local_zone),
+            closure_effects.all_retyped(listed.sailings, closed.closures, local_zone),
           )
       }
   }
@@ -116,7 +116,8 @@ fn condense(file: cli.File, options: Condense) {
       and (if options.closures is none {
         notes == known.notes + listed.notes
       } else {
-        last closures.read returned closed and notes == known.notes + listed.notes + closed.notes
+        last closure_file.read returned closed
+          and notes == known.notes + listed.notes + closed.notes
       })
       and io.printed() is some(out)
       and out.ends_with(text)
@@ -138,14 +139,19 @@ fn condense(file: cli.File, options: Condense) {
 
   closed = if closures_source is some(source) {
     routes = Set.of(listed.sailings.map(sailing => sailing.pattern.route))
-    closures.read(source, known.by_id, routes, local_zone) catch e {
+    closure_file.read(source, known.by_id, routes, local_zone) catch e {
       fail Failure.bad_data(e.describe())
     }
   } else {
-    Closures {}
+    ClosureFile {}
   }
 
-  effects = closing.apply(closed.in_file, edit listed.sailings, listed.first_call_lines, local_zone)
+  effects = closure_effects.apply(
+    closed.closures,
+    edit listed.sailings,
+    listed.first_call_lines,
+    local_zone,
+  )
 
   // The tables don't depend on the order of the list's sailings, or on where a restriction came
   // from.
@@ -170,7 +176,7 @@ fn condense(file: cli.File, options: Condense) {
 
   var summary = report.summary(file.text(), listed, schedules, day_start)
   if options.closures is some(named) {
-    summary += report.coverage(named.text(), closed.in_file, effects)
+    summary += report.coverage(named.text(), closed.closures, effects)
     summary += report.lost_rides(file.text(), effects)
   }
 

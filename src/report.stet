@@ -1,8 +1,8 @@
 // Tells the operator what was done, and what the planner won't be told.
 import printf
 import ./clock { DayStart }
-import ./closing { Effects }
-import ./closures { Closure }
+import ./closure_effects { Effects }
+import ./closure_file { Closure }
 import ./listing { Listing }
 import ./sheet { Note }
 import ./timetable { Schedule }

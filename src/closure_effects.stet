@@ -1,10 +1,10 @@
 // Applies closures to sailings, and finds what the operator should be told about that.
 import zone { Zone }
 import ./clock
-import ./closures { Closure }
+import ./closure_file { Closure }
 import ./sailings { Boarding, Call, Day, Pattern, Sailing, max_minute }
 
-part closing_spec
+part closure_effects_spec
 
 pub data Effects {
   covered: List<Map<Text, Int>>,  // for each closure, how many sailings it covers on each route

@@ -16,7 +16,7 @@ pub data Closure {
   allows: Boarding,
 }
 
-pub data Closures { in_file: List<Closure> = [], notes: List<Note> = [] }
+pub data ClosureFile { closures: List<Closure> = [], notes: List<Note> = [] }
 
 // The rows of a file of closures. Any column but these holds notes.
 spec fn records(source: Source) -> [Record] {
@@ -61,10 +61,10 @@ pub fn read(
   known: Map<Text, Landing>,
   routes: Set<Text>,
   local_zone: Zone,
-) -> Closures {
+) -> ClosureFile {
   // Each row is one closure, with the landing, route, times and restriction that are written there.
   claim if succeeds {
-    result.in_file.size == records(source).size and every at, closure in result.in_file {
+    result.closures.size == records(source).size and every at, closure in result.closures {
       is_read_from(closure, records(source)[at], local_zone)
     }
   }
@@ -73,19 +73,19 @@ pub fn read(
 
   var rows =
     sheet.open(source, required: ["landing", "from", "until", "boarding"], optional: ["route"])
-  var closures = Closures {}
+  var file = ClosureFile {}
   spec all = records(source)
   while rows.next() {
-    spec done = closures.in_file.size
+    spec done = file.closures.size
 
     invariant done <= all.size and rows.records_left() == all[done..]
-    invariant closures.notes == notes_in(all[..done])
+    invariant file.notes == notes_in(all[..done])
 
-    closures.in_file.push(read_closure(rows, known, routes, local_zone))
-    closures.notes += rows.notes(place(rows))
+    file.closures.push(read_closure(rows, known, routes, local_zone))
+    file.notes += rows.notes(place(rows))
   }
 
-  closures
+  file
 }
 
 fn read_closure(

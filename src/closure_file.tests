@@ -3,7 +3,7 @@ import ./samples
 
 const header = "landing,route,from,until,boarding,note"
 
-fn read_text(text: Str) -> Closures {
+fn read_text(text: Str) -> ClosureFile {
   read(Source { name: "in", text }, samples.known_landings(), Set.of([Text("Blu")]), samples.rome())
 }
 
@@ -14,28 +14,28 @@ fn problem_in(text: Str) -> Text {
 
 // The two times in UTC, or else the problem with them.
 fn period(from: Str, until: Str) -> Text {
-  closures = read_text("{header}\nMUR,,{from},{until},neither,") catch e { return e.describe() }
-  [closures.in_file[0].from, closures.in_file[0].until]
+  file = read_text("{header}\nMUR,,{from},{until},neither,") catch e { return e.describe() }
+  [file.closures[0].from, file.closures[0].until]
     .map(moment => zone.format("%F %R", moment))
     .join(" to ")
 }
 
 test "a closure may name a landing and a route, and keeps the line on which it begins" {
-  closures = read_text("""
+  file = read_text("""
     {header}
     MUR,Blu,2027-01-09 09:15,2027-01-09 10:15,Drop-off,"Acqua
     alta"
 
     ,,2027-01-09 09:15,2027-06-09 10:15,both,
     """)
-  [narrow, wide] = closures.in_file else panic("there are two")
+  [narrow, wide] = file.closures else panic("there are two")
   expect narrow.line == 2 and narrow.landing == "MUR" and narrow.route == "Blu"
   expect wide.line == 5 and wide.landing is none and wide.route is none
   expect narrow.allows == drop_off_only and wide.allows == unrestricted
 }
 
 test "a header alone is enough, with every column but the route" {
-  expect read_text("landing,from,until,boarding") == Closures {}
+  expect read_text("landing,from,until,boarding") == ClosureFile {}
   column = each("landing", "from", "until", "boarding")
   expect problem_in(header.replace(column, "x")) == "in:1: there's no column named {column}"
 }

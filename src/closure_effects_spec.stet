@@ -1,5 +1,5 @@
 // What closures do, for the claims about applying them.
-part of closing
+part of closure_effects
 
 // The moment from which a planner counts a sailing's times, which is `origin` below.
 spec fn origin_of(day: Day, local_zone: Zone) -> Moment { clock.moment_of(local_zone, day, 0) }
