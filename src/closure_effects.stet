@@ -115,7 +115,7 @@ fn count_sailing(edit covered: [Map<Text, Int>], covering: [Int], route: Str) {
   claim every at in 0..covered.size, other: Text {
     count_on(covered[at], other)
       == if covering.has(at) and other == route {
-        min(count_on((old covered)[at], other) + 1, Int.max_value())
+        incremented(count_on((old covered)[at], other))
       } else {
         count_on((old covered)[at], other)
       }
@@ -125,7 +125,7 @@ fn count_sailing(edit covered: [Map<Text, Int>], covering: [Int], route: Str) {
     invariant every at in 0..covered.size, other: Text {
       count_on(covered[at], other)
         == if covering[..done].has(at) and other == route {
-          min(count_on((old covered)[at], other) + 1, Int.max_value())
+          incremented(count_on((old covered)[at], other))
         } else {
           count_on((old covered)[at], other)
         }

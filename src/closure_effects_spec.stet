@@ -101,6 +101,10 @@ spec fn loses_ride(sailing: Sailing, closures: [Closure], local_zone: Zone) -> B
 
 spec fn count_on(by_route: Map<Text, Int>, route: Str) -> Int { by_route.get(route) else 0 }
 
+// `Map.increment` stops at the largest Int. No list has that many sailings, so the counts that
+// `apply` claims are exact, but `count_sailing` doesn't know how many there are.
+spec fn incremented(count: Int) -> Int { min(count + 1, Int.max_value()) }
+
 spec fn are_counted(
   covered: [Map<Text, Int>],
   closures: [Closure],
