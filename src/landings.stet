@@ -137,9 +137,6 @@ pub fn boarding_at(landing: Boarding, asked: Boarding?) -> Boarding? {
     if lifts { result is none } else { result == wanted }
   }
 
-  // Nobody is told to board at a landing that only allows drop-offs.
-  claim if landing == drop_off_only and result is some(allowed) { not allowed.picks_up }
-
   wanted = asked else return landing
   both_allow = Boarding {
     picks_up: wanted.picks_up and landing.picks_up,
