@@ -174,13 +174,21 @@ fn condense(file: cli.File, options: Condense) {
     }
   }
 
-  var summary = report.summary(file.text(), listed, schedules, day_start)
-  if options.closures is some(named) {
-    summary += report.coverage(named.text(), closed.closures, effects)
-    summary += report.lost_rides(file.text(), effects)
-  }
+  text = report.write(report.Findings {
+    list_name: file.text(),
+    sailing_count: listed.sailings.size,
+    schedules,
+    day_start,
+    doubts: listed.doubts,
+    notes: known.notes + listed.notes,
+    closed: options.closures.map(named => report.AppliedClosures {
+      file_name: named.text(),
+      file: closed,
+      effects,
+    }),
+  })
 
-  io.write_stdout(summary + report.unpublished(known.notes + listed.notes + closed.notes)) catch e {
+  io.write_stdout(text) catch e {
     fail Failure.write_failed("the tables were saved, but the report was lost: {e.unquoted()}")
   }
 }

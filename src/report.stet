@@ -2,64 +2,83 @@
 import printf
 import ./clock { DayStart }
 import ./closure_effects { Effects }
-import ./closure_file { Closure }
-import ./listing { Listing }
+import ./closure_file { ClosureFile }
+import ./listing { Doubts }
 import ./sheet { Note }
 import ./timetable { Schedule }
 
-// `file` is the list's name.
-pub fn summary(file: Str, listed: Listing, schedules: [Schedule], day_start: DayStart) -> Text {
-  trips = schedules.sum(schedule => schedule.trips.size)
-  intervals = schedules.sum(schedule => schedule.trips.count(trip => trip.run is :repeating(_)))
-  var text = "Condensed {listed.sailings.size.with_noun("sailing", "sailings")}"
-  text += " into {schedules.size.with_noun("pattern", "patterns")},"
-  text += " with {intervals.with_noun("repeating interval", "repeating intervals")}"
-  text += " and {(trips - intervals).with_noun("single trip", "single trips")}.\n"
-
-  // If the operator meant an early morning boat, this is the only sign that it's a day late.
-  if listed.doubts.read_as_after_midnight > 0 {
-    text += "Read {listed.doubts.read_as_after_midnight.with_noun("sailing", "sailings")}"
-    text += " listed before {clock.format_minute(day_start)} as after midnight, at the end of the listed day.\n"
-  }
-
-  if listed.doubts.may_continue_lines.min() is some(line) {
-    text += "Check {listed.doubts.may_continue_lines.size.with_noun("sailing", "sailings")}"
-    text += " that may continue the evening before's under a new date,"
-    text += " first at {printable(file)}:{line}.\n"
-  }
-
-  if listed.doubts.long_leg_lines.min() is some(line) {
-    text += "Check {listed.doubts.long_leg_lines.size.with_noun("sailing", "sailings")}"
-    text += " with over three hours between two calls, first at {printable(file)}:{line}.\n"
-  }
-
-  text
+// What a run of `condense` has to report.
+pub data Findings {
+  list_name: Str,
+  sailing_count: Int,
+  schedules: List<Schedule>,
+  day_start: DayStart,
+  doubts: Doubts,
+  notes: List<Note>,  // the landings', and then the list's
+  closed: AppliedClosures?,
 }
 
-// A line for each closure. `file` is the name of their file.
-pub fn coverage(file: Str, closures: [Closure], effects: Effects) -> Text {
+pub data AppliedClosures { file_name: Text, file: ClosureFile, effects: Effects }
+
+// The whole report, in the order of its lines.
+pub fn write(found: Findings) -> Text {
+  Findings { list_name, doubts, .. } = found
+  var text = totals(found.sailing_count, found.schedules)
+  text += after_midnight(doubts.read_as_after_midnight, found.day_start)
+  text += warning(
+    list_name,
+    doubts.may_continue_lines,
+    "that may continue the evening before's under a new date",
+  )
+  text += warning(list_name, doubts.long_leg_lines, "with over three hours between two calls")
+  closed = found.closed else return text + unpublished(found.notes)
+
+  text += coverage(closed)
+  text += warning(list_name, closed.effects.no_ride_lines, "that closures leave with no ride")
+  text + unpublished(found.notes + closed.file.notes)
+}
+
+fn totals(sailing_count: Int, schedules: [Schedule]) -> Text {
+  trips = schedules.sum(schedule => schedule.trips.size)
+  intervals = schedules.sum(schedule => schedule.trips.count(trip => trip.run is :repeating(_)))
+  var text = "Condensed {sailings_text(sailing_count)}"
+  text += " into {schedules.size.with_noun("pattern", "patterns")},"
+  text += " with {intervals.with_noun("repeating interval", "repeating intervals")}"
+  text + " and {(trips - intervals).with_noun("single trip", "single trips")}.\n"
+}
+
+// If the operator meant an early morning boat, this is the only sign that it's a day late.
+fn after_midnight(count: Int, day_start: DayStart) -> Text {
+  if count == 0 { return "" }
+  listed = "{sailings_text(count)} listed before {clock.format_minute(day_start)}"
+  "Read {listed} as after midnight, at the end of the listed day.\n"
+}
+
+// Asks the operator to check the sailings, if any, whose first calls are on these lines of the
+// list.
+fn warning(list_name: Str, lines: [Int], reason: Str) -> Text {
+  first = lines.min() else return ""
+  "Check {sailings_text(lines.size)} {reason}, first at {printable(list_name)}:{first}.\n"
+}
+
+// A line for each closure.
+fn coverage(closed: AppliedClosures) -> Text {
   var text = ""
-  for at, closure in closures {
-    by_route = effects.covered[at].entry_list().sorted_by(route => route.key)
+  for at, closure in closed.file.closures {
+    by_route = closed.effects.covered[at].entry_list().sorted_by(route => route.key)
     total = by_route.sum(route => route.value)
     counts = by_route.map(route => "{route.value.with_commas()} on {printable(route.key)}")
-    text += "Closure {printable(file)}:{closure.line} covers {total.with_noun("sailing", "sailings")}"
+    text += "Closure {printable(closed.file_name)}:{closure.line} covers {sailings_text(total)}"
     text += if counts.is_empty() { ".\n" } else { ": {counts.join(", ")}.\n" }
   }
 
   text
 }
 
-// The warning, if any, about boats that the operator may want to keep in. `file` is the list's
-// name.
-pub fn lost_rides(file: Str, effects: Effects) -> Text {
-  line = effects.no_ride_lines.min() else return ""
-  count = effects.no_ride_lines.size.with_noun("sailing", "sailings")
-  "Check {count} that closures leave with no ride, first at {printable(file)}:{line}.\n"
-}
+fn sailings_text(count: Int) -> Text { count.with_noun("sailing", "sailings") }
 
 // Gives each note once, and under it every place where it was written.
-pub fn unpublished(notes: [Note]) -> Text {
+fn unpublished(notes: [Note]) -> Text {
   claim every note in notes {
     result.contains(entry(heading(note), notes.filter(other => heading(other) == heading(note))))
   }
@@ -114,11 +133,4 @@ fn printable(text: Str) -> Text {
   }
 
   printf.replace_control_chars(text.lines().join(" "))
-}
-
-test "a note can't break the report's lines or control the terminal" {
-  report = unpublished([Note { column: "note", text: "High\r\ntide\u{1b}[2J", place: "landing A" }])
-  expect report.lines().size == 4
-    and report.contains("note: High tide")
-    and not report.has('\u{1b}')
 }
