@@ -5,19 +5,20 @@ import io
 import system
 import tzdata
 import url
+import zone { Zone }
 import ./clock { DayStart }
 import ./closure_effects
-import ./closure_file { ClosureFile }
+import ./closure_file
 import ./expansion
 import ./feed_folder
 import ./gtfs { Feed, Operator }
-import ./landings
+import ./landings { Landing }
 import ./list_writer
-import ./listing
-import ./report
+import ./listing { Listing }
+import ./report { AppliedClosures }
 import ./sailings { Sailing }
 import ./sheet { Source }
-import ./timetable
+import ./timetable { Schedule }
 
 // Turns a water taxi's list of sailings into GTFS tables for a journey planner.
 data Options { command: Command }
@@ -49,8 +50,12 @@ Condense is cli.Cli {
   day_starts as "--day-starts HH:MM"
 }
 
-// The ways that a run can fail. Each holds the message for the user.
+// The ways that a run can fail, besides the failures of other modules that `main` catches. Each
+// holds the message for the user.
 type Failure = bad_data(Text) | bad_option(Text) | read_failed(Text) | write_failed(Text)
+
+// The report names a file just as it was typed, which may not be how its source's path prints.
+data Input { name: Text, source: Source }
 
 const unnamed_out: Str =
   "--out can't end in \".\" or \"..\": name the folder from outside it, in the folder above"
@@ -129,68 +134,58 @@ fn condense(file: cli.File, options: Condense) {
   day_start = read_day_start(options.day_starts)
     else fail Failure.bad_option("--day-starts isn't a time from 00:00 to 23:59")
 
-  landings_source = read_input(options.landings.path(), options.out.path())
-  sailings_source = read_input(file.path(), options.out.path())
-  closures_source = options.closures.map(named => read_input(named.path(), options.out.path()))
-  known = landings.read(landings_source) catch e { fail Failure.bad_data(e.describe()) }
-  var listed = listing.read(sailings_source, known.by_id, local_zone, day_start) catch e {
-    fail Failure.bad_data(e.describe())
-  }
+  // Every file is read before any is parsed, so a missing one is reported before a mistake.
+  out = options.out.path()
+  landings_input = read_input(options.landings, out)
+  list_input = read_input(file, out)
+  closures_input = options.closures.map(named => read_input(named, out))
 
-  closed = if closures_source is some(source) {
-    routes = Set.of(listed.sailings.map(sailing => sailing.pattern.route))
-    closure_file.read(source, known.by_id, routes, local_zone) catch e {
-      fail Failure.bad_data(e.describe())
-    }
-  } else {
-    ClosureFile {}
-  }
+  known = landings.read(landings_input.source)
+  var listed = listing.read(list_input.source, known.by_id, local_zone, day_start)
+  closed = closures_input.map(input => apply_closures(input, edit listed, known.by_id, local_zone))
 
-  effects = closure_effects.apply(
-    closed.closures,
-    edit listed.sailings,
-    listed.first_call_lines,
-    local_zone,
-  )
-
-  // The tables don't depend on the order of the list's sailings, or on where a restriction came
-  // from.
-  listed.sailings.sort()
-  schedules = timetable.condense(listed.sailings)
-  feed = gtfs.write(operator, known.by_id, schedules)
-  if not expands_to(feed, listed.sailings) {
-    panic("the tables don't expand to the listed sailings")
-  }
-
-  feed_folder.save(options.out.path(), feed) catch e {
-    fail match e {
-      feed_folder.OtherFile(other) => Failure.bad_option(
-        "--out holds {other.name}, which isn't one of the tables, so it wasn't replaced"
-      )
-      feed_folder.Unnamed(_) => Failure.bad_option(unnamed_out)
-      io.Error { reason: :denied, .. } | error.Error { cause: :denied, .. } =>
-        Failure.write_failed("couldn't save the tables in {options.out.path()}: {e}. {share_above}")
-      else => Failure.write_failed("couldn't save the tables in {options.out.path()}: {e}")
-    }
-  }
-
-  text = report.write(report.Findings {
-    list_name: file.text(),
-    sailing_count: listed.sailings.size,
+  sailing_count = listed.sailings.size
+  (schedules, feed) = make_tables(take listed.sailings, operator, known.by_id)
+  save_tables(out, feed)
+  print_report(report.Findings {
+    list_name: list_input.name,
+    sailing_count,
     schedules,
     day_start,
     doubts: listed.doubts,
     notes: known.notes + listed.notes,
-    closed: options.closures.map(named => report.AppliedClosures {
-      file_name: named.text(),
-      file: closed,
-      effects,
-    }),
+    closed,
   })
+}
 
-  io.write_stdout(text) catch e {
-    fail Failure.write_failed("the tables were saved, but the report was lost: {e.unquoted()}")
-  }
+fn apply_closures(
+  input: Input,
+  edit listed: Listing,
+  known: Map<Text, Landing>,
+  local_zone: Zone,
+) -> AppliedClosures {
+  routes = Set.of(listed.sailings.map(sailing => sailing.pattern.route))
+  file = closure_file.read(input.source, known, routes, local_zone)
+  effects =
+    closure_effects.apply(file.closures, edit listed.sailings, listed.first_call_lines, local_zone)
+  AppliedClosures { file_name: input.name, file, effects }
+}
+
+// It takes the sailings out of their Listing, since once they're sorted they no longer match its
+// lines.
+fn make_tables(
+  take sailings: List<Sailing>,
+  operator: Operator,
+  known: Map<Text, Landing>,
+) -> (List<Schedule>, Feed) {
+  // The tables don't depend on the order of the list's sailings, or on where a restriction came
+  // from.
+  sailings.sort()
+  schedules = timetable.condense(sailings)
+  feed = gtfs.write(operator, known, schedules)
+  if not expands_to(feed, sailings) { panic("the tables don't expand to the listed sailings") }
+
+  (schedules, feed)
 }
 
 fn expands_to(feed: Feed, listed: [Sailing]) -> Bool {
@@ -199,6 +194,26 @@ fn expands_to(feed: Feed, listed: [Sailing]) -> Bool {
   }
 
   expanded == listed
+}
+
+fn save_tables(out: Path, feed: Feed) {
+  feed_folder.save(out, feed) catch e {
+    fail match e {
+      feed_folder.OtherFile(other) => Failure.bad_option(
+        "--out holds {other.name}, which isn't one of the tables, so it wasn't replaced"
+      )
+      feed_folder.Unnamed(_) => Failure.bad_option(unnamed_out)
+      io.Error { reason: :denied, .. } | error.Error { cause: :denied, .. } =>
+        Failure.write_failed("couldn't save the tables in {out}: {e}. {share_above}")
+      else => Failure.write_failed("couldn't save the tables in {out}: {e}")
+    }
+  }
+}
+
+fn print_report(take found: report.Findings) {
+  io.write_stdout(report.write(found)) catch e {
+    fail Failure.write_failed("the tables were saved, but the report was lost: {e.unquoted()}")
+  }
 }
 
 fn read_operator(options: Condense) -> Operator {
@@ -221,7 +236,8 @@ fn is_web_address(text: Str) -> Bool {
 fn read_day_start(text: Str) -> DayStart? { DayStart.of(try clock.parse_minute(text)) }
 
 // Refuses an input that would be removed along with the old tables.
-fn read_input(path: Path, out: Path) -> Source {
+fn read_input(file: cli.File, out: Path) -> Input {
+  path = file.path()
   text = io.read_text(path) catch e { fail Failure.read_failed(e.unquoted()) }
   is_inside = io.is_within(path, out) catch e {
     // A path such as feed/. can't even be compared while feed is missing.
@@ -233,15 +249,13 @@ fn read_input(path: Path, out: Path) -> Source {
     fail Failure.bad_option("--out would replace the input {path}")
   }
 
-  Source { name: "{path}", text }
+  Input { name: file.text(), source: Source { name: "{path}", text } }
 }
 
 fn expand(folder: Path) {
   feed = feed_folder.load(folder) catch e { fail Failure.read_failed(e.unquoted()) }
-  (timezone, found) = (expansion.timezone(feed), expansion.expand(feed)) catch e {
-    fail Failure.bad_data(e.describe())
-  }
-
+  timezone = expansion.timezone(feed)
+  found = expansion.expand(feed)
   local_zone = tzdata.load(timezone)
     else fail Failure.bad_data("agency.txt: {timezone} isn't a known time zone")
   text = list_writer.write(found, local_zone) catch e {
@@ -264,9 +278,10 @@ fn main() -> u8 {
   options = cli.read<Options>("departures", reject_repeats: true) catch e { return cli.report(e) }
   run(options.command) catch failure {
     (exit_code, message) = match failure {
-      :bad_data(text) => (u8(1), text)
-      :bad_option(text) | :read_failed(text) => (u8(2), text)
-      :write_failed(text) => (u8(3), text)
+      sheet.Problem(problem) => (u8(1), problem.describe())
+      Failure.bad_data(text) => (u8(1), text)
+      Failure.bad_option(text) | Failure.read_failed(text) => (u8(2), text)
+      Failure.write_failed(text) => (u8(3), text)
     }
 
     return io.report(exit_code, "departures: {system.unquoted_line(message)}")

@@ -21,7 +21,7 @@ pub data Findings {
 pub data AppliedClosures { file_name: Text, file: ClosureFile, effects: Effects }
 
 // The whole report, in the order of its lines.
-pub fn write(found: Findings) -> Text {
+pub fn write(take found: Findings) -> Text {
   Findings { list_name, doubts, .. } = found
   var text = totals(found.sailing_count, found.schedules)
   text += after_midnight(doubts.read_as_after_midnight, found.day_start)
