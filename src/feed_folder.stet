@@ -4,11 +4,29 @@ import io
 import system
 import ./gtfs { Feed, Table }
 
-// The folder holds something that replacing it would remove.
-pub data OtherFile { name: Text }
+// Why a folder mustn't be replaced.
+pub type Refusal = holds_input(Text) | holds_other_file(Text) | unnamed
 
-// The path ends in . or .., and a folder can only be replaced by its name in the one above.
-pub data Unnamed {}
+pub fn Refusal.describe(self) -> Text {
+  match self {
+    :holds_input(path) => "--out would replace the input {path}"
+    :holds_other_file(name) =>
+      "--out holds {name}, which isn't one of the tables, so it wasn't replaced"
+    :unnamed =>
+      "--out can't end in \".\" or \"..\": name the folder from outside it, in the folder above"
+  }
+}
+
+// Refuses a folder that would take an input with it when it's replaced.
+pub fn check_spares(folder: Path, input: Path) {
+  is_inside = io.is_within(input, folder) catch e {
+    // A path such as feed/. can't even be compared while feed is missing.
+    check_is_named(folder)
+    fail e
+  }
+
+  if is_inside { fail Refusal.holds_input("{input}") }
+}
 
 // The new folder takes the old one's place in one step, so a planner never finds a mix of the two.
 pub fn save(folder: Path, feed: Feed) {
@@ -27,7 +45,7 @@ pub fn save(folder: Path, feed: Feed) {
   }
 
   check_holds_only_tables(folder)
-  if folder.name() is none { fail Unnamed {} }
+  check_is_named(folder)
   options = system.TreeOptions {
     max_total_bytes: Size.largest(),
     mode: 0o666,
@@ -38,6 +56,12 @@ pub fn save(folder: Path, feed: Feed) {
   file_trees.save_tree_with(folder, options, tree => {
     for kind, text in feed { tree.add_file(kind.file_name(), fill: add => add(text)) }
   })
+}
+
+// A folder can only be replaced by its name in the one above, and a path that ends in . or .. has
+// none.
+fn check_is_named(folder: Path) {
+  if folder.name() is none { fail Refusal.unnamed }
 }
 
 fn check_holds_only_tables(folder: Path) {
@@ -53,7 +77,7 @@ fn check_holds_only_tables(folder: Path) {
   entries = io.list(folder) catch io.Error { reason: :missing, .. } { return }
   for entry in entries {
     is_table = entry.stat.kind is :file and Table.all.any(kind => kind.file_name() == entry.name)
-    if not is_table { fail OtherFile { name: "{entry.name}" } }
+    if not is_table { fail Refusal.holds_other_file("{entry.name}") }
   }
 }
 

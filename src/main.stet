@@ -57,9 +57,6 @@ type Failure = bad_data(Text) | bad_option(Text) | read_failed(Text) | write_fai
 // The report names a file just as it was typed, which may not be how its source's path prints.
 data Input { name: Text, source: Source }
 
-const unnamed_out: Str =
-  "--out can't end in \".\" or \"..\": name the folder from outside it, in the folder above"
-
 const share_above: Str =
   "--out is replaced whole, so to share the tables, share the folder above it instead"
 
@@ -198,14 +195,11 @@ fn expands_to(feed: Feed, listed: [Sailing]) -> Bool {
 
 fn save_tables(out: Path, feed: Feed) {
   feed_folder.save(out, feed) catch e {
-    fail match e {
-      feed_folder.OtherFile(other) => Failure.bad_option(
-        "--out holds {other.name}, which isn't one of the tables, so it wasn't replaced"
-      )
-      feed_folder.Unnamed(_) => Failure.bad_option(unnamed_out)
+    match e {
+      feed_folder.Refusal(refusal) => fail refusal
       io.Error { reason: :denied, .. } | error.Error { cause: :denied, .. } =>
-        Failure.write_failed("couldn't save the tables in {out}: {e}. {share_above}")
-      else => Failure.write_failed("couldn't save the tables in {out}: {e}")
+        fail Failure.write_failed("couldn't save the tables in {out}: {e}. {share_above}")
+      else => fail Failure.write_failed("couldn't save the tables in {out}: {e}")
     }
   }
 }
@@ -235,21 +229,15 @@ fn is_web_address(text: Str) -> Bool {
 
 fn read_day_start(text: Str) -> DayStart? { DayStart.of(try clock.parse_minute(text)) }
 
-// Refuses an input that would be removed along with the old tables.
 fn read_input(file: cli.File, out: Path) -> Input {
   path = file.path()
-  text = io.read_text(path) catch e { fail Failure.read_failed(e.unquoted()) }
-  is_inside = io.is_within(path, out) catch e {
-    // A path such as feed/. can't even be compared while feed is missing.
-    if out.name() is none { fail Failure.bad_option(unnamed_out) }
+  {
+    text = io.read_text(path)
+    feed_folder.check_spares(out, path)
+    Input { name: file.text(), source: Source { name: "{path}", text } }
+  } catch io.Error(e) {
     fail Failure.read_failed(e.unquoted())
   }
-
-  if is_inside {
-    fail Failure.bad_option("--out would replace the input {path}")
-  }
-
-  Input { name: file.text(), source: Source { name: "{path}", text } }
 }
 
 fn expand(folder: Path) {
@@ -280,6 +268,7 @@ fn main() -> u8 {
     (exit_code, message) = match failure {
       sheet.Problem(problem) => (u8(1), problem.describe())
       Failure.bad_data(text) => (u8(1), text)
+      feed_folder.Refusal(refusal) => (u8(2), refusal.describe())
       Failure.bad_option(text) | Failure.read_failed(text) => (u8(2), text)
       Failure.write_failed(text) => (u8(3), text)
     }
