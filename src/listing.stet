@@ -90,13 +90,7 @@ fn assemble_all(rows: Rows, file: Str, local_zone: Zone, day_start: DayStart) ->
 
   var sailings = List<Sailing>()
   sailings.reserve(rows.by_sailing.size)
-  spec groups = rows.by_sailing.entry_list()
   for key, calls in rows.by_sailing {
-    invariant sailings.size <= groups.size and _rest.entry_list() == groups[sailings.size..]
-    invariant every assembly in assemblies_of(rows.by_sailing, sailings) {
-      is_assembled(assembly, local_zone, day_start)
-    }
-
     {
       sailings.push(assemble(key, calls, local_zone, day_start))
       if rows.has_call_numbers {

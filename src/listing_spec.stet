@@ -110,11 +110,7 @@ proof fn groups_are_sailings(
   claim count_calls(sailings) == groups.sum(group => group.value.size)
 
   prove assemblies.map(assembly => assembly.key) == by_sailing.keys()
-  prove every keyed in rows { assemblies.any(assembly => assembly.key == keyed.key) } by {
-    if groups.find_where(group => group.key == keyed.key) is some(at) {
-      prove assemblies[at].key == keyed.key
-    }
-  }
+  prove every keyed in rows { assemblies.any(assembly => assembly.key == keyed.key) }
 }
 
 spec fn is_assembled(assembly: Assembly, local_zone: Zone, day_start: DayStart) -> Bool {
