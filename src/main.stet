@@ -54,8 +54,8 @@ Condense is cli.Cli {
 // holds the message for the user.
 type Failure = bad_data(Text) | bad_option(Text) | read_failed(Text) | write_failed(Text)
 
-// The report names a file just as it was typed, which may not be how its source's path prints.
-data Input { name: Text, source: Source }
+// The report gives the file's name just as it was typed, which isn't always its source's name.
+data ClosuresInput { name: Str, source: Source }
 
 const share_above: Str =
   "--out is replaced whole, so to share the tables, share the folder above it instead"
@@ -133,19 +133,22 @@ fn condense(file: cli.File, options: Condense) {
 
   // Every file is read before any is parsed, so a missing one is reported before a mistake.
   out = options.out.path()
-  landings_input = read_input(options.landings, out)
-  list_input = read_input(file, out)
-  closures_input = options.closures.map(named => read_input(named, out))
+  landings_source = read_input(options.landings.path(), out)
+  list_source = read_input(file.path(), out)
+  closures_input = options.closures.map(named => ClosuresInput {
+    name: named.text(),
+    source: read_input(named.path(), out),
+  })
 
-  known = landings.read(landings_input.source)
-  var listed = listing.read(list_input.source, known.by_id, local_zone, day_start)
+  known = landings.read(landings_source)
+  var listed = listing.read(list_source, known.by_id, local_zone, day_start)
   closed = closures_input.map(input => apply_closures(input, edit listed, known.by_id, local_zone))
 
   sailing_count = listed.sailings.size
   (schedules, feed) = make_tables(take listed.sailings, operator, known.by_id)
   save_tables(out, feed)
   print_report(report.Findings {
-    list_name: list_input.name,
+    list_name: file.text(),
     sailing_count,
     schedules,
     day_start,
@@ -156,7 +159,7 @@ fn condense(file: cli.File, options: Condense) {
 }
 
 fn apply_closures(
-  input: Input,
+  input: ClosuresInput,
   edit listed: Listing,
   known: Map<Text, Landing>,
   local_zone: Zone,
@@ -229,12 +232,12 @@ fn is_web_address(text: Str) -> Bool {
 
 fn read_day_start(text: Str) -> DayStart? { DayStart.of(try clock.parse_minute(text)) }
 
-fn read_input(file: cli.File, out: Path) -> Input {
-  path = file.path()
+// Refuses an input that would be removed along with the old tables.
+fn read_input(path: Path, out: Path) -> Source {
   {
     text = io.read_text(path)
     feed_folder.check_spares(out, path)
-    Input { name: file.text(), source: Source { name: "{path}", text } }
+    Source { name: "{path}", text }
   } catch io.Error(e) {
     fail Failure.read_failed(e.unquoted())
   }
