@@ -1,4 +1,5 @@
-// The helpers for the tests in command/, which run the real main on a simulated machine.
+// The helpers for the tests in command/, which run the real main on a simulated machine, and a test
+// of main's own check before it saves.
 import server/scenarios { CommandResult, read_file, run_command, write_file }
 import ./samples
 
@@ -33,12 +34,7 @@ pub const lagoon_landings = """
   SMA,San Marco,45.4327,12.3388,
   """
 
-pub const drop_off_at_murano = """
-  landing,name,latitude,longitude,boarding
-  AIR,Aeroporto,45.5010,12.3383,
-  MUR,Murano,45.4510,12.3505,drop-off
-  SMA,San Marco,45.4327,12.3388,
-  """
+pub const drop_off_at_murano = lagoon_landings.replace("12.3505,", "12.3505,drop-off")
 
 pub const high_tide_closures = """
   landing,from,until,boarding,note
